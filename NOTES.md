@@ -1,0 +1,14 @@
+# Notes
+
+## Open questions
+- **Is a counter's initial value counted once, or once for each worker?** A total is taken to be the plain sum of the copies. So if a counter starts at 5, each worker that joins adds 5 to its total, and retiring that worker doesn't take the 5 away.
+- **How is a table folded?** The spec only speaks of counters' totals. Here the caller picks a fold for each block, and it's a sum, word by word, unless they say otherwise.
+- **What if a survivor can't hold a sum?** The retirement is refused, since wrapping or clamping would change the total.
+
+## Rules that must always hold
+1. Two workers' copies never share a cache line.
+2. A worker that has just joined sees every block's initial contents, and a new block has them in every worker's copy.
+3. A request goes to the fullest chunk that fits it.
+4. Retiring a worker leaves each counter's total exactly unchanged.
+5. My block is mine: no other block overlaps it, and it keeps its values while other blocks come and go and workers join.
+6. A call that's refused changes nothing.
