@@ -32,3 +32,20 @@ pub fn PlainChunk.reserve(edit self, size: Size) -> Int? {
 pub fn PlainChunk.release(edit self, start: Size, size: Size) {
   @is_used[start..start + size].fill(false)
 }
+
+pub data PlainSpace { unit_words: Size, chunks: List<PlainChunk> = [] }
+
+pub fn PlainSpace.add_chunk(edit self) { @chunks.push(PlainChunk.new(@unit_words)) }
+
+// Tries each chunk, from the fullest to the emptiest.
+pub fn PlainSpace.reserve(edit self, size: Size) -> Int? {
+  for (_, number) in List.filled_by(@chunks.size, n => (@chunks[n].free_words(), n)).sorted() {
+    if @chunks[number].reserve(size) is some(start) { return number * @unit_words + start }
+  }
+
+  none
+}
+
+pub fn PlainSpace.release(edit self, offset: Size, size: Size) {
+  @chunks[offset / @unit_words].release(offset % @unit_words, size)
+}

@@ -1,0 +1,45 @@
+// Decides each block's offset. It never touches a copy, and knows nothing of workers. Chunk n has
+// the offsets from n * unit_words up to the next chunk's.
+
+import ./chunk { Chunk }
+import ./ranking { Ranking }
+
+pub type UnitWords = Size where it >= 1
+
+pub type Space {
+  pub readonly unit_words: UnitWords,
+  pub readonly chunks: List<Chunk> = [],
+  ranking: Ranking,
+}
+
+pub fn Space.new(unit_words: UnitWords) -> Space {
+  Space { unit_words, ranking: Ranking.new(unit_words) }
+}
+
+// The number of offsets, whether they're used or free.
+pub fn Space.size(self) -> Size { @chunks.size * @unit_words }
+
+pub fn Space.add_chunk(edit self) {
+  @chunks.push(Chunk.new(@unit_words))
+  @rank(@chunks.size - 1)
+}
+
+// Reserves `size` words in the fullest chunk that fits them, or returns none if no chunk does.
+pub fn Space.reserve(edit self, size: Size) -> Size? {
+  require size >= 1
+
+  number = try @ranking.fullest_that_fits(size)
+  start = @chunks[number].reserve(size)
+  @rank(number)
+  number * @unit_words + start
+}
+
+pub fn Space.release(edit self, offset: Size, size: Size) {
+  number = offset / @unit_words
+  @chunks[number].release(offset % @unit_words, size)
+  @rank(number)
+}
+
+fn Space.rank(edit self, number: Size) {
+  @ranking.update(number, @chunks[number].free_words, @chunks[number].largest_gap)
+}

@@ -1,0 +1,42 @@
+import random
+import ./plain { PlainSpace }
+
+test "a request goes to the fullest chunk that fits it" {
+  var space = Space.new(10)
+  for _ in 0..3 { space.add_chunk() }
+  expect [6, 8, 7].map(size => space.reserve(size)) == [0, 10, 20]
+  expect [5, 3, 1, 2].map(size => space.reserve(size)) == [none, 27, 18, 6]
+}
+
+test "a block never spans two chunks" {
+  var space = Space.new(64)
+  for _ in 0..2 { space.add_chunk() }
+  for _ in 0..4 { _ = space.reserve(32) }
+  space.release(32, 32)
+  space.release(64, 32)
+  expect space.reserve(33) is none
+}
+
+test "it picks the same offsets as the plain allocator" (seed: u32, size: u8, most: u8) {
+  unit_words = Int(size) % 140 + 1
+  var rng = random.new(seed), blocks = List<(Int, Int)>()
+  var space = Space.new(unit_words), model = PlainSpace { unit_words }
+  for _ in 0..100 {
+    if not blocks.is_empty() and rng.chance(0.4) {
+      (offset, held) = blocks.swap_remove(rng.below(blocks.size))
+      space.release(offset, held)
+      model.release(offset, held)
+      continue
+    }
+
+    wanted = rng.between(1, Int(most) % unit_words + 1)
+    found = space.reserve(wanted)
+    expect found == model.reserve(wanted)
+    if found is some(offset) {
+      blocks.push((offset, wanted))
+    } else {
+      space.add_chunk()
+      model.add_chunk()
+    }
+  }
+}
