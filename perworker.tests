@@ -1,0 +1,52 @@
+fn Pool.copies(self, block: Block) -> List<List<Int>> {
+  @workers.map(worker => @copy_of(block, worker).list())
+}
+
+test "each worker has its own copy, which starts with the initial contents" {
+  var pool = Pool.new(3)
+  block = pool.allocate([1, 2])
+  pool.copy_of(block, pool.workers[1])[0] += 10
+  expect pool.copies(block) == [[1, 2], [11, 2], [1, 2]]
+  expect pool.total(block) == 13 and pool.total(block, 1) == 6
+}
+
+test "a block that reuses freed words doesn't see their old values" {
+  var pool = Pool.new(2)
+  first = pool.allocate([1, 2, 3])
+  pool.copy_of(first, pool.workers[1]).fill(99)
+  pool.free(first)
+  second = pool.allocate([0, 0])
+  expect second.offset == 0 and pool.copies(second) == [[0, 0], [0, 0]]
+}
+
+test "handles and values survive the pool's growth" {
+  var pool = Pool.new(2, Options { unit_words: 3 })
+  counter = pool.allocate([5])
+  pool.copy_of(counter, pool.workers[1])[0] = 6
+  tables = List.filled_by(20, n => pool.allocate([n, n, n]))
+  expect pool.usage().size == 21
+  expect pool.copies(counter) == [[5], [6]]
+  for n, block in tables { expect pool.copies(block) == [[n, n, n], [n, n, n]] }
+}
+
+test "a total is exact even if it's too large for a word" {
+  var pool = Pool.new(3)
+  counter = pool.allocate([Int.max_value()])
+  expect pool.total(counter) == i128(Int.max_value()) * 3
+}
+
+test "a request that's refused changes nothing" {
+  var pool = Pool.new(2, Options { unit_words: 3, max_chunks: 3 })
+  for _ in 0..3 { _ = pool.allocate([1, 2]) }
+  expect pool.allocate([]) fails :empty
+  expect pool.allocate([0; 4]) fails :too_large
+  expect pool.allocate([0; 2]) fails :full
+  expect pool.usage() == [ChunkUsage { free_words: 1, largest_gap: 1 }; 3]
+  expect pool.region.lane(1) == [1, 2, 0, 1, 2, 0, 1, 2, 0]
+  expect pool.allocate([0]).offset == 2
+}
+
+test "a pool that may have no chunks refuses every block" {
+  var pool = Pool.new(1, Options { max_chunks: 0 })
+  expect pool.allocate([0]) fails :full
+}
