@@ -78,7 +78,31 @@ pub fn Pool.free(edit self, take block: Block) { @space.release(block.offset, bl
 
 // Returns a worker's copy of a block, which can be changed in place.
 pub fn Pool.copy_of(self, block: Block, worker: Worker) -> edit [Int] {
-  @region.lane(worker.lane)[block.offset..block.offset + block.size]
+  copy_in(edit @region.lane(worker.lane), block)
+}
+
+// Calls `work(rank, edit mine)` once for each worker, on several threads, and returns the results.
+// `rank` is the worker's position in `workers`. `mine` has all of that worker's copies, which
+// `Block.at` and `copy_in` find, and none of any other's.
+//
+// If `work` fails then so does this, some workers may not have run, and updates aren't undone.
+pub fn Pool.run<R: Owned, E>(
+  edit self,
+  work: pure fn(Int, edit [Int]) -> R fails E,
+) -> ignorable List<R> fails E {
+  @region.map_lanes(work)
+}
+
+// Returns where a word of this block is in any worker's `mine`, as in `mine[hits.at()] += 1`.
+pub fn Block.at(self, index: Int = 0) -> Size {
+  require 0 <= index < @size
+
+  @offset + index
+}
+
+// Returns a worker's whole copy of a block from its `mine`, to be read or changed in place.
+pub fn copy_in(mine: [Int], block: Block) -> edit [Int] {
+  mine[block.offset..block.offset + block.size]
 }
 
 // Returns the exact sum of all the workers' copies of a counter, or of one word of a table.

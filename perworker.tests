@@ -50,3 +50,26 @@ test "a pool that may have no chunks refuses every block" {
   var pool = Pool.new(1, Options { max_chunks: 0 })
   expect pool.allocate([0]) fails :full
 }
+
+test "workers that run together update only their own copies" {
+  var pool = Pool.new(3)
+  hits = pool.allocate([0])
+  marks = pool.allocate([0, 0])
+  results = pool.run((rank, edit mine) => {
+    for _ in 0..100 { mine[hits.at()] += rank }
+    copy_in(edit mine, marks).fill(rank)
+    mine[marks.at(1)] += 10
+    "worker {rank}"
+  })
+
+  expect results == ["worker 0", "worker 1", "worker 2"]
+  expect pool.copies(hits) == [[0], [100], [200]]
+  expect pool.copies(marks) == [[0, 10], [1, 11], [2, 12]]
+}
+
+data Stalled { rank: Int }
+
+test "a worker's failure reaches the caller" {
+  var pool = Pool.new(3)
+  expect pool.run((rank, _) => if rank == 1 { fail Stalled { rank } }) fails Stalled { rank: 1 }
+}

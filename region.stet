@@ -8,6 +8,8 @@
 // A chunk's units are equally spaced, one stride apart. A worker's units are side by side in a
 // lane, so that a thread can be lent all of its own copies, and no others, as one slice.
 
+import parallel
+
 // This is 128 bytes, which covers processors with lines of that size, and those that fetch lines of
 // 64 in pairs. A list's alignment can't be chosen, so lanes are kept a whole line apart, from each
 // other and from whatever is next to the list.
@@ -43,6 +45,19 @@ pub fn Region.widen(edit self, lane_size: Size) {
   var wider = Region.new(@lane_count, lane_size)
   for number in 0..@lane_count { wider.lane(number)[..@lane_size].copy_from(@lane(number)) }
   self = wider
+}
+
+// Lends every lane to `work` at once, on several threads, and returns the results in order.
+pub fn Region.map_lanes<R: Owned, E>(
+  edit self,
+  work: pure fn(Int, edit [Int]) -> R fails E,
+) -> List<R> fails E {
+  bounds = List.filled_by(@lane_count + 1, number => @lane_start(number))
+  parallel.map_parts(
+    edit @words,
+    bounds,
+    (number, edit part) => work(number, edit part[..@lane_size]),
+  )
 }
 
 fn Region.stride(self) -> Int { @lane_size + padding }
