@@ -32,6 +32,8 @@ pub unique type Pool {
   max_chunks: Size?,
   space: Space,
   region: Region,
+  // What a new worker's lane starts as. It has each block's initial contents at the block's offset.
+  template: List<Int> = [],
 }
 
 pub type AllocateError = empty | too_large | full
@@ -70,6 +72,7 @@ pub fn Pool.allocate(edit self, initial: [Int]) -> Block fails AllocateError {
   }
 
   @region.write_to_all(offset, initial)
+  @template[offset..offset + size].copy_from(initial)
   Block { offset, size }
 }
 
@@ -114,6 +117,15 @@ pub fn Pool.total(self, block: Block, index: Int = 0) -> i128 {
   total
 }
 
+// Adds a worker, whose copy of each block has that block's initial contents.
+pub fn Pool.join(edit self) -> ignorable Worker {
+  worker = Worker { lane: @region.lane_count }
+  @region.add_lane()
+  @region.lane(worker.lane)[..@template.size].copy_from(@template)
+  @workers.push(worker)
+  worker
+}
+
 // Says how much room each chunk has left.
 pub fn Pool.usage(self) -> List<ChunkUsage> {
   @space.chunks.map(chunk => {
@@ -132,4 +144,5 @@ fn Pool.add_chunk(edit self) fails AllocateError {
   }
 
   @space.add_chunk()
+  @template.grow_to(@space.size(), 0)
 }

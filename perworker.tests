@@ -73,3 +73,21 @@ test "a worker's failure reaches the caller" {
   var pool = Pool.new(3)
   expect pool.run((rank, _) => if rank == 1 { fail Stalled { rank } }) fails Stalled { rank: 1 }
 }
+
+test "a new worker sees the initial contents, and not what the others have written" {
+  var pool = Pool.new(2, Options { unit_words: 3 })
+  counter = pool.allocate([0])
+  limits = pool.allocate([10, -20, 30])
+  pool.run((_, edit mine) => mine.fill(7))
+  worker = pool.join()
+  expect pool.copy_of(limits, worker) == [10, -20, 30]
+  expect pool.copies(counter) == [[7], [7], [0]]
+}
+
+test "blocks can be allocated before any worker has joined" {
+  var pool = Pool.new(0)
+  credits = pool.allocate([5])
+  expect pool.total(credits) == 0 and pool.run((rank, _) => rank).is_empty()
+  pool.join()
+  expect pool.total(credits) == 5
+}

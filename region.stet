@@ -38,6 +38,12 @@ pub fn Region.write_to_all(edit self, offset: Size, contents: [Int]) {
   }
 }
 
+// Adds a lane of zeros after the others.
+pub fn Region.add_lane(edit self) {
+  @words.grow_by(@stride(), 0)
+  @lane_count += 1
+}
+
 // Makes each lane longer. The words move in memory, but keep their offsets.
 pub fn Region.widen(edit self, lane_size: Size) {
   require lane_size >= @lane_size
