@@ -5,9 +5,11 @@
 
 pub module
 
+import ./fold { fold_words }
 import ./region { Region }
 import ./space/space { Space }
 
+pub type Fold = fold.Fold
 pub type UnitWords = space.UnitWords
 
 pub data Options {
@@ -22,18 +24,23 @@ pub data Options {
 // use it only with the pool that it came from.
 pub unique type Block { offset: Size, pub readonly size: Size }
 
-// Identifies a worker of the pool that it came from.
-pub type Worker { lane: Size }
+// Identifies a worker of the pool that it came from. A retired worker's id is never used again.
+pub type Worker { id: Size }
+
+Worker is Equal
 
 // It's unique because a copy would leave one handle standing for two blocks.
 pub unique type Pool {
-  // These are in the order that they joined.
-  pub readonly workers: List<Worker>,
+  // A worker's position here is its rank, and the number of its lane in the region.
+  members: Set<Worker>,
+  next_worker_id: Size,
   max_chunks: Size?,
   space: Space,
   region: Region,
   // What a new worker's lane starts as. It has each block's initial contents at the block's offset.
   template: List<Int> = [],
+  // Each word's fold. A free word's is :discard, so what's left in it can't hold up a retirement.
+  folds: List<Fold> = [],
 }
 
 pub type AllocateError = empty | too_large | full
@@ -48,11 +55,24 @@ AllocateError is Shown {
   }
 }
 
+pub type RetireError = unknown_worker | same_worker | overflow
+
+RetireError is Shown {
+  fn text(self) -> Text {
+    match self {
+      :unknown_worker => "the worker or its survivor isn't in the pool"
+      :same_worker => "a worker can't be its own survivor"
+      :overflow => "a sum is too large for the survivor's copy"
+    }
+  }
+}
+
 pub data ChunkUsage { free_words: Size, largest_gap: Size }
 
 pub fn Pool.new(worker_count: Size, options: Options = Options {}) -> Pool {
   Pool {
-    workers: List.filled_by(worker_count, lane => Worker { lane }),
+    members: Set.of(List.filled_by(worker_count, id => Worker { id })),
+    next_worker_id: worker_count,
     max_chunks: options.max_chunks,
     space: Space.new(options.unit_words),
     region: Region.new(worker_count, 0),
@@ -61,7 +81,9 @@ pub fn Pool.new(worker_count: Size, options: Options = Options {}) -> Pool {
 
 // Reserves a block in the fullest chunk that fits it, and starts every worker's copy as `initial`.
 // A chunk is added only if none fits. A counter is a block of one word, as in `allocate([0])`.
-pub fn Pool.allocate(edit self, initial: [Int]) -> Block fails AllocateError {
+// `on_retire` says how a retiring worker's copy is folded into its survivor's.
+pub fn Pool.allocate(edit self, initial: [Int], on_retire: Fold = :sum) -> Block
+    fails AllocateError {
   size = initial.size
   if size == 0 { fail :empty }
   if size > @space.unit_words { fail :too_large }
@@ -73,19 +95,25 @@ pub fn Pool.allocate(edit self, initial: [Int]) -> Block fails AllocateError {
 
   @region.write_to_all(offset, initial)
   @template[offset..offset + size].copy_from(initial)
+  @folds[offset..offset + size].fill(on_retire)
   Block { offset, size }
 }
 
 // Gives a block's words back. If a handle is just dropped, they stay reserved.
-pub fn Pool.free(edit self, take block: Block) { @space.release(block.offset, block.size) }
+pub fn Pool.free(edit self, take block: Block) {
+  @space.release(block.offset, block.size)
+  @folds[block.offset..block.offset + block.size].fill(:discard)
+}
 
-// Returns a worker's copy of a block, which can be changed in place.
+// Returns a worker's copy of a block, which can be changed in place. It panics if the worker has
+// retired.
 pub fn Pool.copy_of(self, block: Block, worker: Worker) -> edit [Int] {
-  copy_in(edit @region.lane(worker.lane), block)
+  rank = @rank_of(worker) else panic("the worker isn't in the pool")
+  copy_in(edit @region.lane(rank), block)
 }
 
 // Calls `work(rank, edit mine)` once for each worker, on several threads, and returns the results.
-// `rank` is the worker's position in `workers`. `mine` has all of that worker's copies, which
+// `rank` is the worker's position in `workers()`. `mine` has all of that worker's copies, which
 // `Block.at` and `copy_in` find, and none of any other's.
 //
 // If `work` fails then so does this, some workers may not have run, and updates aren't undone.
@@ -112,19 +140,37 @@ pub fn copy_in(mine: [Int], block: Block) -> edit [Int] {
 pub fn Pool.total(self, block: Block, index: Int = 0) -> i128 {
   require 0 <= index < block.size
 
-  var total = i128(0)
-  for worker in @workers { total += @copy_of(block, worker)[index] }
-  total
+  @region.total(block.offset + index)
 }
 
 // Adds a worker, whose copy of each block has that block's initial contents.
 pub fn Pool.join(edit self) -> ignorable Worker {
-  worker = Worker { lane: @region.lane_count }
+  worker = Worker { id: @next_worker_id }
+  @next_worker_id += 1
   @region.add_lane()
-  @region.lane(worker.lane)[..@template.size].copy_from(@template)
-  @workers.push(worker)
+  @region.lane(@members.size)[..@template.size].copy_from(@template)
+  @members.add(worker)
   worker
 }
+
+// Folds a worker's copy of each block into the survivor's, and removes the worker. The worker with
+// the highest rank takes over its rank. If this fails, nothing has changed.
+pub fn Pool.retire(edit self, worker: Worker, survivor: Worker) fails RetireError {
+  from = @rank_of(worker) else fail :unknown_worker
+  into = @rank_of(survivor) else fail :unknown_worker
+  if from == into { fail :same_worker }
+  folded = fold_words(@folds, @region.lane(into), @region.lane(from)) else fail :overflow
+
+  @region.lane(into)[..folded.size].copy_from(folded)
+  @region.swap_remove_lane(from)
+  @members.swap_remove(worker)
+}
+
+// Returns the workers, in order of rank.
+pub fn Pool.workers(self) -> List<Worker> { @members.keys() }
+
+// Returns a worker's position in `workers()`, or none if it has retired.
+pub fn Pool.rank_of(self, worker: Worker) -> Size? { @members.position(worker) }
 
 // Says how much room each chunk has left.
 pub fn Pool.usage(self) -> List<ChunkUsage> {
@@ -145,4 +191,5 @@ fn Pool.add_chunk(edit self) fails AllocateError {
 
   @space.add_chunk()
   @template.grow_to(@space.size(), 0)
+  @folds.grow_to(@space.size(), :discard)
 }

@@ -1,11 +1,11 @@
 fn Pool.copies(self, block: Block) -> List<List<Int>> {
-  @workers.map(worker => @copy_of(block, worker).list())
+  @workers().map(worker => @copy_of(block, worker).list())
 }
 
 test "each worker has its own copy, which starts with the initial contents" {
   var pool = Pool.new(3)
   block = pool.allocate([1, 2])
-  pool.copy_of(block, pool.workers[1])[0] += 10
+  pool.copy_of(block, pool.workers()[1])[0] += 10
   expect pool.copies(block) == [[1, 2], [11, 2], [1, 2]]
   expect pool.total(block) == 13 and pool.total(block, 1) == 6
 }
@@ -13,7 +13,7 @@ test "each worker has its own copy, which starts with the initial contents" {
 test "a block that reuses freed words doesn't see their old values" {
   var pool = Pool.new(2)
   first = pool.allocate([1, 2, 3])
-  pool.copy_of(first, pool.workers[1]).fill(99)
+  pool.copy_of(first, pool.workers()[1]).fill(99)
   pool.free(first)
   second = pool.allocate([0, 0])
   expect second.offset == 0 and pool.copies(second) == [[0, 0], [0, 0]]
@@ -22,7 +22,7 @@ test "a block that reuses freed words doesn't see their old values" {
 test "handles and values survive the pool's growth" {
   var pool = Pool.new(2, Options { unit_words: 3 })
   counter = pool.allocate([5])
-  pool.copy_of(counter, pool.workers[1])[0] = 6
+  pool.copy_of(counter, pool.workers()[1])[0] = 6
   tables = List.filled_by(20, n => pool.allocate([n, n, n]))
   expect pool.usage().size == 21
   expect pool.copies(counter) == [[5], [6]]
@@ -90,4 +90,64 @@ test "blocks can be allocated before any worker has joined" {
   expect pool.total(credits) == 0 and pool.run((rank, _) => rank).is_empty()
   pool.join()
   expect pool.total(credits) == 5
+}
+
+test "retiring any worker into any other keeps a counter's total" {
+  var pool = Pool.new(4)
+  counter = pool.allocate([5])
+  values = [1, -20, 300, 4000]
+  pool.run((rank, edit mine) => { mine[counter.at()] = values[rank] })
+  workers = pool.workers()
+  leaving = each(0..4)
+  staying = (leaving + each(1..4)) % 4
+
+  pool.retire(workers[leaving], survivor: workers[staying])
+  expect pool.total(counter) == 4281
+  expect pool.rank_of(workers[leaving]) is none
+  for rank, worker in workers {
+    gained = if rank == staying { values[leaving] } else { 0 }
+    if rank != leaving {
+      expect pool.copy_of(counter, worker) == [values[rank] + gained]
+    }
+  }
+}
+
+test "each block is folded in its own way" {
+  var pool = Pool.new(1)
+  blocks = [Fold.sum, :min, :max, :bit_or, :discard].map(kind => pool.allocate([3, 12], kind))
+  leaving = pool.join()
+  for block in blocks { pool.copy_of(block, leaving).copy_from([6, -16]) }
+  pool.retire(leaving, survivor: pool.workers()[0])
+  folded = blocks.flat_map(block => pool.copies(block))
+  expect folded == [[9, -4], [3, -16], [6, 12], [7, -4], [3, 12]]
+}
+
+test "a retirement that would overflow a word is refused, and folds nothing" {
+  var pool = Pool.new(2)
+  extreme = each(Int.max_value(), Int.min_value())
+  small = pool.allocate([1])
+  large = pool.allocate([extreme])
+  workers = pool.workers()
+  expect pool.retire(workers[0], workers[1]) fails :overflow
+  expect pool.copies(small) == [[1], [1]] and pool.copies(large) == [[extreme], [extreme]]
+
+  // The values stay in memory once they're freed, but no longer count.
+  pool.free(large)
+  pool.retire(workers[0], workers[1])
+  expect pool.copies(small) == [[2]]
+}
+
+test "a retired worker isn't mistaken for the one that replaces it" {
+  var pool = Pool.new(0)
+  counter = pool.allocate([0])
+  first = pool.join()
+  retired = pool.join()
+  pool.copy_of(counter, retired)[0] = 9
+  pool.retire(retired, survivor: first)
+  expect pool.retire(first, survivor: first) fails :same_worker
+
+  expect pool.join() != retired
+  expect pool.retire(retired, survivor: first) fails :unknown_worker
+  expect pool.retire(first, survivor: retired) fails :unknown_worker
+  expect pool.copies(counter) == [[9], [0]]
 }

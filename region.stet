@@ -29,6 +29,15 @@ pub fn Region.lane(self, number: Size) -> edit [Int] {
   @words[start..start + @lane_size]
 }
 
+// Adds up the words at one offset of every lane.
+pub fn Region.total(self, offset: Size) -> i128 {
+  require offset < @lane_size
+
+  var total = i128(0)
+  for number in 0..@lane_count { total += @lane(number)[offset] }
+  total
+}
+
 // Writes the same contents at one offset of every lane.
 pub fn Region.write_to_all(edit self, offset: Size, contents: [Int]) {
   require offset + contents.size <= @lane_size
@@ -42,6 +51,16 @@ pub fn Region.write_to_all(edit self, offset: Size, contents: [Int]) {
 pub fn Region.add_lane(edit self) {
   @words.grow_by(@stride(), 0)
   @lane_count += 1
+}
+
+// Removes a lane by moving the last one into its place, so that there are never any holes.
+pub fn Region.swap_remove_lane(edit self, number: Size) {
+  require number < @lane_count
+
+  last_start = @lane_start(@lane_count - 1)
+  @words.copy_items(last_start, @lane_start(number), @lane_size)
+  @words.truncate(last_start)
+  @lane_count -= 1
 }
 
 // Makes each lane longer. The words move in memory, but keep their offsets.
