@@ -1,0 +1,144 @@
+// Runs random histories through a pool and through a model, in which each copy is a list of its
+// own.
+
+import perworker { Block, Fold, Options, Pool, Worker, copy_in }
+import random { Rng }
+import ../space/plain { PlainSpace }
+
+const max_chunks = 5
+
+// A real block, and what the model expects of it.
+type Tracked {
+  block: Block,
+  offset: Size,
+  initial: List<Int>,
+  fold: Fold,
+  copies: Map<Worker, List<Int>>,
+}
+
+type World { pool: Pool, rng: Rng, space: PlainSpace, workers: List<Worker>, blocks: List<Tracked> }
+
+fn World.allocate(edit self) {
+  size = @rng.between(1, min(@space.unit_words, 9))
+  initial = List.filled_by(size, _ => random_word(edit @rng))
+  fold = Fold.all[@rng.below(Fold.all.size)]
+  if @space.chunks.size < max_chunks and @space.chunks.all(chunk => chunk.largest_gap() < size) {
+    @space.add_chunk()
+  }
+
+  offset = @space.reserve(size) else {
+    expect @pool.allocate(initial, fold) fails :full
+    return
+  }
+
+  copies = Map.of(@workers, worker => (worker, initial))
+  @blocks.push(Tracked { block: @pool.allocate(initial, fold), offset, initial, fold, copies })
+}
+
+// Some words are so large that two of them overflow.
+fn random_word(edit rng: Rng) -> Int {
+  rng.between(-6, 6) * if rng.chance(0.1) { 1 << 60 } else { 1 }
+}
+
+fn World.free(edit self) {
+  if @blocks.is_empty() { return }
+  tracked = @blocks.swap_remove(@rng.below(@blocks.size))
+  @space.release(tracked.offset, tracked.initial.size)
+  @pool.free(take tracked.block)
+}
+
+// Every worker changes every word of its copies, each in a different way.
+fn World.run(edit self) {
+  masks = List.filled_by(@workers.size, _ => @rng.below(1000))
+  @pool.run((rank, edit mine) => {
+    for tracked in @blocks {
+      for edit word in copy_in(edit mine, tracked.block) { word ^= masks[rank] }
+    }
+  })
+
+  for rank, worker in @pool.workers() {
+    for edit tracked in @blocks {
+      for edit word in tracked.copies[worker] { word ^= masks[rank] }
+    }
+  }
+}
+
+fn World.join(edit self) {
+  worker = @pool.join()
+  @workers.push(worker)
+  for edit tracked in @blocks { tracked.copies[worker] = tracked.initial }
+}
+
+fn World.retire(edit self) {
+  @rng.shuffle(edit @workers)
+  [leaving, survivor, ..] = @workers else return
+  folded = @blocks.map(tracked => tracked.folded(leaving, survivor))
+  if folded.flatten().any(word => Int.of(word) is none) {
+    expect @pool.retire(leaving, survivor) fails :overflow
+    return
+  }
+
+  @pool.retire(leaving, survivor)
+  for n, words in folded {
+    @blocks[n].copies[survivor] = words.map(word => Int(word))
+    @blocks[n].copies.swap_remove(leaving)
+  }
+
+  @workers.remove(0)
+}
+
+fn Tracked.folded(self, leaving: Worker, survivor: Worker) -> List<i128> {
+  List.filled_by(@initial.size, index => {
+    kept = @copies[survivor][index]
+    given = @copies[leaving][index]
+    match @fold {
+      :sum => i128(kept) + given
+      :min => i128(min(kept, given))
+      :max => i128(max(kept, given))
+      :bit_or => i128(kept | given)
+      :discard => i128(kept)
+    }
+  })
+}
+
+fn World.compare(self) {
+  expect Set.of(@pool.workers()) == Set.of(@workers)
+  expect @pool.usage().map(chunk => (Int(chunk.free_words), Int(chunk.largest_gap)))
+    == @space.chunks.map(chunk => (chunk.free_words(), chunk.largest_gap()))
+
+  for tracked in @blocks {
+    expect tracked.block.at() == tracked.offset
+    var totals = List.filled(tracked.initial.size, i128(0))
+    for worker, words in tracked.copies {
+      expect @pool.copy_of(tracked.block, worker) == words
+      for index, word in words { totals[index] += word }
+    }
+
+    for index, total in totals { expect @pool.total(tracked.block, index) == total }
+  }
+}
+
+test "a pool agrees with the model after every step" (seed: u32, size: u8) {
+  unit_words = Int(size) % 70 + 1
+  pool = Pool.new(Int(seed) % 4, Options { unit_words, max_chunks })
+  workers = pool.workers()
+  var world = World {
+    pool,
+    rng: random.new(seed),
+    space: PlainSpace { unit_words },
+    workers,
+    blocks: [],
+  }
+
+  for _ in 0..60 {
+    match world.rng.below(11) {
+      0..=3 => world.allocate()
+      4 | 5 => world.free()
+      6 => world.run()
+      7 | 8 => world.join()
+      else => world.retire()
+    }
+
+    world.compare()
+  }
+}
