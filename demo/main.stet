@@ -1,0 +1,69 @@
+// A streaming service counts the bytes that each stream sends, and how long its packets take. It
+// adds two workers for a rush, and retires them afterward.
+
+import perworker { Block, Pool }
+import random
+
+const bucket_ms = 25
+const bucket_count = 4
+
+data Packet { stream: Text, bytes: Int, delay_ms: Int }
+
+type Metrics { bytes_by_stream: Map<Text, Block>, delays: Block, worst_delay: Block }
+
+fn sample_packets(seed: Int, streams: [Text], count: Size) -> List<Packet> {
+  var rng = random.new(seed)
+  List.filled_by(count, _ => Packet {
+    stream: streams[rng.below(streams.size)],
+    bytes: rng.between(200, 1400),
+    delay_ms: rng.below(12) * rng.below(12),
+  })
+}
+
+// Each worker records its share of the packets, on its own thread.
+fn serve(edit pool: Pool, metrics: Metrics, packets: [Packet]) {
+  workers = pool.workers().size
+  pool.run((rank, edit mine) => {
+    for packet in packets[rank * packets.size / workers..(rank + 1) * packets.size / workers] {
+      mine[metrics.bytes_by_stream[packet.stream].at()] += packet.bytes
+      mine[metrics.delays.at(min(packet.delay_ms / bucket_ms, bucket_count - 1))] += 1
+      edit worst = mine[metrics.worst_delay.at()]
+      worst = max(worst, packet.delay_ms)
+    }
+  })
+}
+
+fn report(title: Str, pool: Pool, metrics: Metrics) {
+  Console.print("{title}, with {pool.workers().size} workers")
+  for stream, bytes in metrics.bytes_by_stream {
+    Console.print("  {stream}: {pool.total(bytes)} bytes")
+  }
+
+  delays = List.filled_by(bucket_count, bucket => pool.total(metrics.delays, bucket))
+  worst = pool.workers().map(worker => pool.copy_of(metrics.worst_delay, worker)[0])
+  Console.print("  packets by delay: {delays}")
+  Console.print("  each worker's worst delay: {worst}")
+}
+
+fn main() {
+  var pool = Pool.new(2)
+  var metrics = Metrics {
+    bytes_by_stream: Map(),
+    delays: pool.allocate([0; bucket_count]),
+    worst_delay: pool.allocate([0], on_retire: :max),
+  }
+
+  for stream in ["news", "match"] { metrics.bytes_by_stream[stream] = pool.allocate([0]) }
+  serve(edit pool, metrics, sample_packets(1, metrics.bytes_by_stream.keys(), 20))
+  report("A quiet hour", pool, metrics)
+
+  helpers = [pool.join(), pool.join()]
+  serve(edit pool, metrics, sample_packets(2, metrics.bytes_by_stream.keys(), 10_000))
+  report("The rush", pool, metrics)
+
+  for helper in helpers { pool.retire(helper, survivor: pool.workers()[0]) }
+  report("After the rush", pool, metrics)
+
+  if metrics.bytes_by_stream.swap_remove("match") is some(bytes) { pool.free(bytes) }
+  Console.print("The match ends, which leaves {pool.usage()[0].free_words} words free")
+}
