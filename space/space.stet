@@ -36,6 +36,8 @@ pub fn Space.reserve(edit self, size: Size) -> Size? {
 
 pub fn Space.release(edit self, offset: Size, size: Size) {
   number = offset / @unit_words
+
+  // allow(slow-guard): it tests 64 words at a time, and stops a bad handle from spoiling the map.
   @chunks[number].release(offset % @unit_words, size)
   @rank(number)
 }
