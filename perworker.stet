@@ -147,8 +147,7 @@ pub fn Pool.total(self, block: Block, index: Int = 0) -> i128 {
 pub fn Pool.join(edit self) -> ignorable Worker {
   worker = Worker { id: @next_worker_id }
   @next_worker_id += 1
-  @region.add_lane()
-  @region.lane(@members.size)[..@template.size].copy_from(@template)
+  @region.add_lane(@template)
   @members.add(worker)
   worker
 }

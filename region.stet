@@ -16,6 +16,7 @@ import parallel
 const padding = 16
 
 pub type Region { words: List<Int>, pub readonly lane_count: Size, pub readonly lane_size: Size }
+  claim @words.size == padding + @lane_count * (@lane_size + padding)
 
 pub fn Region.new(lane_count: Size, lane_size: Size) -> Region {
   words = List.filled(padding + lane_count * (lane_size + padding), 0)
@@ -32,9 +33,15 @@ pub fn Region.lane(self, number: Size) -> edit [Int] {
 // Adds up the words at one offset of every lane.
 pub fn Region.total(self, offset: Size) -> i128 {
   require offset < @lane_size
+  claim result == @column(offset).sum()
 
   var total = i128(0)
-  for number in 0..@lane_count { total += @lane(number)[offset] }
+  for number in 0..@lane_count {
+    invariant total == @column(offset)[..number].sum()
+
+    total += @lane(number)[offset]
+  }
+
   total
 }
 
@@ -47,15 +54,31 @@ pub fn Region.write_to_all(edit self, offset: Size, contents: [Int]) {
   }
 }
 
-// Adds a lane of zeros after the others.
-pub fn Region.add_lane(edit self) {
-  @words.grow_by(@stride(), 0)
+// Adds a lane after the others, which has `contents` and then zeros.
+pub fn Region.add_lane(edit self, contents: [Int]) {
+  require contents.size <= @lane_size
+  claim @lane_count == old @lane_count + 1
+  claim every offset, word in contents { @word(old @lane_count, offset) == word }
+  claim every number in 0..old @lane_count {
+    every offset in 0..@lane_size { @word(number, offset) == (old self).word(number, offset) }
+  }
+
+  end = @lane_start(@lane_count + 1)
+  @words.extend(contents)
+  @words.grow_to(end, 0)
   @lane_count += 1
 }
 
 // Removes a lane by moving the last one into its place, so that there are never any holes.
 pub fn Region.swap_remove_lane(edit self, number: Size) {
   require number < @lane_count
+  claim @lane_count == old @lane_count - 1
+  claim every other in 0..@lane_count {
+    every offset in 0..@lane_size {
+      @word(other, offset)
+        == (old self).word(if other == number { @lane_count } else { other }, offset)
+    }
+  }
 
   last_start = @lane_start(@lane_count - 1)
   @words.copy_items(last_start, @lane_start(number), @lane_size)
@@ -88,3 +111,37 @@ pub fn Region.map_lanes<R: Owned, E>(
 fn Region.stride(self) -> Int { @lane_size + padding }
 
 fn Region.lane_start(self, number: Size) -> Int { padding + number * @stride() }
+
+// The definitions below are only for claims.
+
+spec fn Region.position(self, number: Int, offset: Int) -> Int {
+  padding + number * (@lane_size + padding) + offset
+}
+
+pub spec fn Region.word(self, number: Int, offset: Int) -> Int {
+  @words.get(@position(number, offset)) else 0
+}
+
+// The words at one offset of every lane.
+pub spec fn Region.column(self, offset: Int) -> [Int] {
+  range_list(0, @lane_count).map(number => @word(number, offset))
+}
+
+// The code's lanes are where `position` says.
+pub proof fn lane_is_in_position(region: Region, number: Size) {
+  require number < region.lane_count
+  claim region.lane(number).size == region.lane_size
+  claim every offset in 0..region.lane_size {
+    region.lane(number)[offset] == region.word(number, offset)
+  }
+}
+
+// No byte of one lane is in the same cache line as a byte of another, wherever the region starts.
+pub proof fn lanes_share_no_line(region: Region, base: Size, first: Size, second: Size) {
+  require first < second < region.lane_count
+
+  spec last_of_first = base + 8 * region.position(first, region.lane_size - 1) + 7
+  spec first_of_second = base + 8 * region.position(second, 0)
+  claim last_of_first / 64 < first_of_second / 64
+  claim last_of_first / 128 < first_of_second / 128
+}
