@@ -42,6 +42,8 @@ pub unique type Pool {
   // Each word's fold. A free word's is :discard, so what's left in it can't hold up a retirement.
   folds: List<Fold> = [],
 }
+  claim @members.size == @region.lane_count
+  claim every worker in @members { worker.id < @next_worker_id }
 
 pub type AllocateError = empty | too_large | full
 
@@ -139,12 +141,16 @@ pub fn copy_in(mine: [Int], block: Block) -> edit [Int] {
 // Returns the exact sum of all the workers' copies of a counter, or of one word of a table.
 pub fn Pool.total(self, block: Block, index: Int = 0) -> i128 {
   require 0 <= index < block.size
+  claim result == @region.column(block.at(index)).sum()
 
   @region.total(block.offset + index)
 }
 
 // Adds a worker, whose copy of each block has that block's initial contents.
 pub fn Pool.join(edit self) -> ignorable Worker {
+  claim @rank_of(result) == old @members.size
+  claim every offset, word in @template { @region.word(old @members.size, offset) == word }
+
   worker = Worker { id: @next_worker_id }
   @next_worker_id += 1
   @region.add_lane(@template)
@@ -155,13 +161,21 @@ pub fn Pool.join(edit self) -> ignorable Worker {
 // Folds a worker's copy of each block into the survivor's, and removes the worker. The worker with
 // the highest rank takes over its rank. If this fails, nothing has changed.
 pub fn Pool.retire(edit self, worker: Worker, survivor: Worker) fails RetireError {
+  claim every offset, kind in @folds {
+    if kind is :sum {
+      @region.column(offset).sum() == (old @region).column(offset).sum()
+    }
+  }
+
+  claim if fails { identical(self, old self) } else { not @members.has(worker) }
+  claim succeeds == (old self).can_fold(worker, survivor)
+
   from = @rank_of(worker) else fail :unknown_worker
   into = @rank_of(survivor) else fail :unknown_worker
   if from == into { fail :same_worker }
   folded = fold_words(@folds, @region.lane(into), @region.lane(from)) else fail :overflow
 
-  @region.lane(into)[..folded.size].copy_from(folded)
-  @region.swap_remove_lane(from)
+  @region.merge_lanes(from, into, folded)
   @members.swap_remove(worker)
 }
 
@@ -191,4 +205,15 @@ fn Pool.add_chunk(edit self) fails AllocateError {
   @space.add_chunk()
   @template.grow_to(@space.size(), 0)
   @folds.grow_to(@space.size(), :discard)
+}
+
+// Whether these are two of the pool's workers, and each sum of their words fits in one.
+spec fn Pool.can_fold(self, worker: Worker, survivor: Worker) -> Bool {
+  from = @members.position(worker) else return false
+  into = @members.position(survivor) else return false
+  worker != survivor and every offset, kind in @folds {
+    if kind is :sum {
+      Int.min_value() <= @region.word(from, offset) + @region.word(into, offset) <= Int.max_value()
+    }
+  }
 }

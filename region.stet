@@ -69,15 +69,37 @@ pub fn Region.add_lane(edit self, contents: [Int]) {
   @lane_count += 1
 }
 
+// Overwrites the start of lane `into` with `merged`, and removes lane `from`.
+pub fn Region.merge_lanes(edit self, from: Size, into: Size, merged: [Int]) {
+  require from < @lane_count, into < @lane_count, from != into, merged.size <= @lane_size
+  claim @lane_count == old @lane_count - 1
+  claim every offset in 0..merged.size {
+    @column(offset).sum()
+      == (old self).column(offset).sum()
+        + merged[offset]
+        - (old self).word(from, offset)
+        - (old self).word(into, offset)
+  }
+
+  @write(into, merged)
+  @swap_remove_lane(from)
+}
+
+fn Region.write(edit self, number: Size, contents: [Int]) {
+  require number < @lane_count, contents.size <= @lane_size
+  claim every offset, word in contents {
+    @column(offset) == (old self).column(offset).with_item_at(number, word)
+  }
+
+  @lane(number)[..contents.size].copy_from(contents)
+}
+
 // Removes a lane by moving the last one into its place, so that there are never any holes.
-pub fn Region.swap_remove_lane(edit self, number: Size) {
+fn Region.swap_remove_lane(edit self, number: Size) {
   require number < @lane_count
   claim @lane_count == old @lane_count - 1
-  claim every other in 0..@lane_count {
-    every offset in 0..@lane_size {
-      @word(other, offset)
-        == (old self).word(if other == number { @lane_count } else { other }, offset)
-    }
+  claim every offset in 0..@lane_size {
+    @column(offset) == (old self).column(offset).swap_removed(number)
   }
 
   last_start = @lane_start(@lane_count - 1)
