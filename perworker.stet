@@ -149,7 +149,7 @@ pub fn Pool.total(self, block: Block, index: Int = 0) -> i128 {
 // Adds a worker, whose copy of each block has that block's initial contents.
 pub fn Pool.join(edit self) -> ignorable Worker {
   claim @rank_of(result) == old @members.size
-  claim every offset, word in @template { @region.word(old @members.size, offset) == word }
+  claim every offset, word in old @template { @region.word(old @members.size, offset) == word }
 
   worker = Worker { id: @next_worker_id }
   @next_worker_id += 1
@@ -161,7 +161,8 @@ pub fn Pool.join(edit self) -> ignorable Worker {
 // Folds a worker's copy of each block into the survivor's, and removes the worker. The worker with
 // the highest rank takes over its rank. If this fails, nothing has changed.
 pub fn Pool.retire(edit self, worker: Worker, survivor: Worker) fails RetireError {
-  claim every offset, kind in @folds {
+  // Every counter keeps its total.
+  claim every offset, kind in old @folds {
     if kind is :sum {
       @region.column(offset).sum() == (old @region).column(offset).sum()
     }
