@@ -12,3 +12,14 @@
 4. Retiring a worker leaves each counter's total exactly unchanged.
 5. My block is mine: no other block overlaps it, and it keeps its values while other blocks come and go and workers join.
 6. A call that's refused changes nothing.
+
+## Other rules
+- The fullest chunk is the one with the fewest free words, and a tie goes to the oldest. Within it, a block takes the start of the first gap that holds it.
+- A block never spans chunks, and its offset never changes.
+- A chunk is added only when no chunk fits. Empty chunks are kept for reuse, so a pool's memory is only returned when the pool is dropped.
+- A block whose handle is dropped without `free` stays reserved.
+- A pool may start with no workers, but its last worker can't retire, as there'd be no survivor.
+- Ranks run from 0 with no holes. A new worker gets the highest, and when one retires, the highest takes over its rank.
+- A fold takes the retiring worker's whole values, including the initial contents that they started from.
+- `total` is a sum, whatever the block's fold.
+- If a worker fails in `run`, some others may not have run, and no update is undone.
