@@ -20,3 +20,10 @@ test "words keep their offsets when the lanes are widened" {
   region.widen(5)
   expect region.lane(0) == [0, 7, 8, 0, 0] and region.lane(1) == [9, 7, 8, 0, 0]
 }
+
+test "a thread is lent the whole of its lane, and none of the padding" {
+  var lent = Region.new(3, 5), expected = Region.new(3, 5)
+  _ = lent.map_lanes((number, edit lane) => lane.fill(number + 1))
+  for number in 0..3 { expected.lane(number).fill(number + 1) }
+  expect lent.words == expected.words
+}
