@@ -1,0 +1,107 @@
+// A streaming service's load, in which streams open and close while 16 workers record events.
+//
+// Usage: streams [ROUNDS [STREAMS]]. It prints a checksum of every total that it read, which is the
+// same for any correct pool, and logs how long each part took.
+
+import perworker { Block, Pool }
+import random { Rng }
+
+const worker_count = 16
+const zeros = [0; 64]
+
+type Stream { packets: Block, bytes: Block, largest: Block, sizes: Block }
+
+type Service { pool: Pool, rng: Rng, streams: List<Stream> = [], checksum: u64 = 0 }
+
+fn Service.open(edit self) {
+  @streams.push(Stream {
+    packets: @pool.allocate([0]),
+    bytes: @pool.allocate([0]),
+    largest: @pool.allocate([0], on_retire: :max),
+    sizes: @pool.allocate(zeros[..@rng.between(8, 64)]),
+  })
+}
+
+fn Service.close(edit self) {
+  Stream { packets, bytes, largest, sizes } = @streams.swap_remove(@rng.below(@streams.size))
+  @pool.free(packets)
+  @pool.free(bytes)
+  @pool.free(largest)
+  @pool.free(sizes)
+}
+
+// Each worker makes up as many events as there are streams, so 10,000 streams get 160,000.
+fn serve(edit pool: Pool, streams: [Stream], round: Int) {
+  pool.run((rank, edit mine) => {
+    var rng = random.new(round * worker_count + rank)
+    for _ in 0..streams.size {
+      stream = streams[rng.below(streams.size)]
+      bytes = rng.below(2048)
+      mine[stream.packets.at()] += 1
+      mine[stream.bytes.at()] += bytes
+      edit largest = mine[stream.largest.at()]
+      largest = max(largest, bytes)
+      mine[stream.sizes.at(bytes * stream.sizes.size / 2048)] += 1
+    }
+  })
+}
+
+fn Service.report(edit self) {
+  var checksum = @checksum
+  for stream in @streams {
+    checksum = mix(checksum, @pool.total(stream.packets))
+    checksum = mix(checksum, @pool.total(stream.bytes))
+    for index in 0..stream.sizes.size { checksum = mix(checksum, @pool.total(stream.sizes, index)) }
+  }
+
+  @checksum = checksum
+}
+
+fn mix(checksum: u64, total: i128) -> u64 { checksum *% 31 +% u64.wrap(total) }
+
+fn Service.replace_worker(edit self) {
+  pair = @rng.sample(@pool.workers(), 2)
+  @pool.join()
+  @pool.retire(pair[0], survivor: pair[1])
+}
+
+fn time<E>(edit spent: Map<Text, Duration>, part: Str, work: fn() fails E) fails E {
+  start = Clock.monotonic()
+  work()
+  spent.get_or_insert(part, 0s) += Clock.monotonic() - start
+}
+
+fn argument(position: Size, default: Size) -> Size {
+  args = Env.args()
+  text = args.get(position) else return default
+  text.to_int() else panic("usage: streams [ROUNDS [STREAMS]]")
+}
+
+fn main() {
+  rounds = argument(0, default: 2000)
+  stream_count = argument(1, default: 10_000)
+  var service = Service { pool: Pool.new(worker_count), rng: random.new(1) }
+  var spent = Map<Text, Duration>()
+  time(edit spent, "grow", () => {
+    for _ in 0..stream_count { service.open() }
+  })
+
+  for round in 1..=rounds {
+    time(edit spent, "close", () => {
+      for _ in 0..stream_count / 10 { service.close() }
+    })
+
+    time(edit spent, "open", () => {
+      for _ in 0..stream_count / 10 { service.open() }
+    })
+
+    time(edit spent, "events", () => serve(edit service.pool, service.streams, round))
+    if round % 10 == 0 {
+      time(edit spent, "totals", () => service.report())
+      time(edit spent, "join and retire", () => service.replace_worker())
+    }
+  }
+
+  Console.print("checksum {service.checksum}, in {service.pool.usage().size} chunks")
+  for part, duration in spent { Log.line("{part}: {duration.ms()} ms") }
+}
