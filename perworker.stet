@@ -23,6 +23,8 @@ pub data Options {
 // `free` takes it, so a second free or a later use doesn't compile. Nothing ties it to one pool, so
 // use it only with the pool that it came from.
 pub unique type Block { offset: Size, pub readonly size: Size }
+  // No list is long enough to break this. It spares `mine[block.at()]` three of its four guards.
+  where offset <= 1 << 55 and 1 <= size <= 1 << 55
 
 // Identifies a worker of the pool that it came from. A retired worker's id is never used again.
 pub type Worker { id: Size }
