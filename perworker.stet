@@ -40,9 +40,11 @@ pub unique type Pool {
   space: Space,
   region: Region,
   // What a new worker's lane starts as. It has each block's initial contents at the block's offset.
+  // It ends where the rest is all zeros, so most pools' is empty.
   template: List<Int> = [],
   // Each word's fold. A free word's is :discard, so what's left in it can't hold up a retirement.
   folds: List<Fold> = [],
+  freed_since_widening: i128 = 0,
 }
   claim @members.size == @region.lane_count
   claim every worker in @members { worker.id < @next_worker_id }
@@ -98,7 +100,7 @@ pub fn Pool.allocate(edit self, initial: [Int], on_retire: Fold = :sum) -> Block
   }
 
   @region.write_to_all(offset, initial)
-  @template[offset..offset + size].copy_from(initial)
+  @record_initial(offset, initial)
   @folds[offset..offset + size].fill(on_retire)
   Block { offset, size }
 }
@@ -107,6 +109,7 @@ pub fn Pool.allocate(edit self, initial: [Int], on_retire: Fold = :sum) -> Block
 pub fn Pool.free(edit self, take block: Block) {
   @space.release(block.offset, block.size)
   @folds[block.offset..block.offset + block.size].fill(:discard)
+  @freed_since_widening += block.size
 }
 
 // Returns a worker's copy of a block, which can be changed in place. It panics if the worker has
@@ -195,18 +198,26 @@ pub fn Pool.usage(self) -> List<ChunkUsage> {
   })
 }
 
+fn Pool.record_initial(edit self, offset: Size, initial: [Int]) {
+  if offset >= @template.size and initial.all(word => word == 0) { return }
+  @template.grow_to(offset + initial.size, 0)
+  @template[offset..offset + initial.size].copy_from(initial)
+}
+
 fn Pool.add_chunk(edit self) fails AllocateError {
   chunks = @space.chunks.size
   if chunks == @max_chunks { fail :full }
 
-  // Doubling keeps the cost of moving the lanes in proportion to what's allocated.
+  // Growing by a fraction keeps the cost of moving the lanes in proportion to the pool's other
+  // work. Where blocks come and go there's more of that, which pays for smaller steps.
   if @space.size() == @region.lane_size {
-    doubled = max(2 * chunks, 1)
-    @region.widen(min(doubled, @max_chunks else doubled) * @space.unit_words)
+    step = if @freed_since_widening >= @space.size() / 8 { chunks / 32 } else { chunks / 8 }
+    wanted = chunks + max(step, 1)
+    @region.widen(min(wanted, @max_chunks else wanted) * @space.unit_words)
+    @freed_since_widening = 0
   }
 
   @space.add_chunk()
-  @template.grow_to(@space.size(), 0)
   @folds.grow_to(@space.size(), :discard)
 }
 

@@ -84,6 +84,13 @@ test "a new worker sees the initial contents, and not what the others have writt
   expect pool.copies(counter) == [[7], [7], [0]]
 }
 
+test "a new worker sees zeros in a block that took the place of other contents" {
+  var pool = Pool.new(1)
+  pool.free(pool.allocate([4, 5]))
+  block = pool.allocate(List.filled(each(1, 2, 3), 0))
+  expect pool.copy_of(block, pool.join()) == List.filled(block.size, 0)
+}
+
 test "blocks can be allocated before any worker has joined" {
   var pool = Pool.new(0)
   credits = pool.allocate([5])

@@ -15,6 +15,11 @@ import parallel
 // other and from whatever is next to the list.
 const padding = 16
 
+// A list that grows bit by bit has small pages for its first 10 MB, which slows each visit to them.
+// So at 4 MB, the words move to a list with ample capacity, which has huge pages almost from its
+// start. Spare capacity takes no memory until it's used.
+const large_words = 1 << 19
+
 pub type Region { words: List<Int>, pub readonly lane_count: Size, pub readonly lane_size: Size }
   claim @words.size == padding + @lane_count * (@lane_size + padding)
 
@@ -112,9 +117,23 @@ fn Region.swap_remove_lane(edit self, number: Size) {
 pub fn Region.widen(edit self, lane_size: Size) {
   require lane_size >= @lane_size
 
-  var wider = Region.new(@lane_count, lane_size)
-  for number in 0..@lane_count { wider.lane(number)[..@lane_size].copy_from(@lane(number)) }
-  self = wider
+  size = padding + @lane_count * (lane_size + padding)
+  if @words.size < large_words <= size {
+    var roomy = List<Int>()
+    roomy.reserve_exact(max(size, 16 * large_words))
+    roomy.extend(@words)
+    @words = roomy
+  }
+
+  // Going from the last lane to the first needs no second region, which would double the peak.
+  @words.grow_to(size, 0)
+  for number in reverse 0..@lane_count {
+    start = padding + number * (lane_size + padding)
+    @words.copy_items(padding + number * (@lane_size + padding), start, @lane_size)
+    @words[start + @lane_size..start + lane_size + padding].fill(0)
+  }
+
+  @lane_size = lane_size
 }
 
 // Lends every lane to `work` at once, on several threads, and returns the results in order.

@@ -20,7 +20,8 @@ type World { pool: Pool, rng: Rng, space: PlainSpace, workers: List<Worker>, blo
 
 fn World.allocate(edit self) {
   size = @rng.between(1, min(@space.unit_words, 9))
-  initial = List.filled_by(size, _ => random_word(edit @rng))
+  is_zero = @rng.chance(0.5)
+  initial = List.filled_by(size, _ => if is_zero { 0 } else { random_word(edit @rng) })
   fold = Fold.all[@rng.below(Fold.all.size)]
   if @space.chunks.size < max_chunks and @space.chunks.all(chunk => chunk.largest_gap() < size) {
     @space.add_chunk()
