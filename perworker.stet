@@ -9,6 +9,9 @@ import ./fold { fold_words }
 import ./region { Region }
 import ./space/space { Space }
 
+// How many words of a table `total` loads at once. Past that, the processor sees the pattern.
+const read_ahead = 64
+
 pub type Fold = fold.Fold
 pub type UnitWords = space.UnitWords
 
@@ -148,6 +151,8 @@ pub fn Pool.total(self, block: Block, index: Int = 0) -> i128 {
   require 0 <= index < block.size
   claim result == @region.column(block.at(index)).sum()
 
+  // Whoever reads a table's first word is likely to go on to the rest.
+  if index == 0 and block.size > 1 { @region.prefetch(block.offset, min(block.size, read_ahead)) }
   @region.total(block.offset + index)
 }
 

@@ -15,6 +15,8 @@ import parallel
 // other and from whatever is next to the list.
 const padding = 16
 
+const line_words = 8
+
 // A list that grows bit by bit has small pages for its first 10 MB, which slows each visit to them.
 // So at 4 MB, the words move to a list with ample capacity, which has huge pages almost from its
 // start. Spare capacity takes no memory until it's used.
@@ -48,6 +50,18 @@ pub fn Region.total(self, offset: Size) -> i128 {
   }
 
   total
+}
+
+// Starts to load the `size` words at one offset of every lane into the cache.
+pub fn Region.prefetch(self, offset: Size, size: Size) {
+  stride = @stride()
+  for index in 0..size + line_words - 1 by line_words {
+    var position = padding + offset + min(index, size - 1)
+    while position < @words.size {
+      @words.prefetch(position)
+      position += stride
+    }
+  }
 }
 
 // Writes the same contents at one offset of every lane.
