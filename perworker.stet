@@ -6,11 +6,15 @@
 pub module
 
 import ./fold { fold_words }
+import ./nursery { Nursery }
 import ./region { Region }
 import ./space/space { Space }
 
 // How many words of a table `total` loads at once. Past that, the processor sees the pattern.
 const read_ahead = 64
+
+// With fewer workers than this, it's quicker to write a new block's copies at once.
+const min_nursery_workers = 6
 
 pub type Fold = fold.Fold
 pub type UnitWords = space.UnitWords
@@ -42,6 +46,8 @@ pub unique type Pool {
   max_chunks: Size?,
   space: Space,
   region: Region,
+  // A block that's in here has only stale words at its offset in the region.
+  nursery: Nursery = Nursery.new(),
   // What a new worker's lane starts as. It has each block's initial contents at the block's offset.
   // It ends where the rest is all zeros, so most pools' is empty.
   template: List<Int> = [],
@@ -102,8 +108,7 @@ pub fn Pool.allocate(edit self, initial: [Int], on_retire: Fold = :sum) -> Block
     @space.reserve(size) else panic("an empty chunk fits any block up to a unit")
   }
 
-  @region.write_to_all(offset, initial)
-  @record_initial(offset, initial)
+  @initialize(offset, initial)
   @folds[offset..offset + size].fill(on_retire)
   Block { offset, size }
 }
@@ -111,6 +116,7 @@ pub fn Pool.allocate(edit self, initial: [Int], on_retire: Fold = :sum) -> Block
 // Gives a block's words back. If a handle is just dropped, they stay reserved.
 pub fn Pool.free(edit self, take block: Block) {
   @space.release(block.offset, block.size)
+  @nursery.forget(block.offset)
   @folds[block.offset..block.offset + block.size].fill(:discard)
   @freed_since_widening += block.size
 }
@@ -119,6 +125,10 @@ pub fn Pool.free(edit self, take block: Block) {
 // retired.
 pub fn Pool.copy_of(self, block: Block, worker: Worker) -> edit [Int] {
   rank = @rank_of(worker) else panic("the worker isn't in the pool")
+  if @nursery.find(block.offset) is some(start) {
+    return @nursery.lane(rank)[start..start + block.size]
+  }
+
   copy_in(edit @region.lane(rank), block)
 }
 
@@ -131,7 +141,7 @@ pub fn Pool.run<R: Owned, E>(
   edit self,
   work: pure fn(Int, edit [Int]) -> R fails E,
 ) -> ignorable List<R> fails E {
-  @region.map_lanes(work)
+  @nursery.move_out_and_run(edit @region, work)
 }
 
 // Returns where a word of this block is in any worker's `mine`, as in `mine[hits.at()] += 1`.
@@ -149,7 +159,9 @@ pub fn copy_in(mine: [Int], block: Block) -> edit [Int] {
 // Returns the exact sum of all the workers' copies of a counter, or of one word of a table.
 pub fn Pool.total(self, block: Block, index: Int = 0) -> i128 {
   require 0 <= index < block.size
-  claim result == @region.column(block.at(index)).sum()
+  claim result == @copies_of_word(block, index).sum()
+
+  if @nursery.find(block.offset) is some(start) { return @nursery.total(start + index) }
 
   // Whoever reads a table's first word is likely to go on to the rest.
   if index == 0 and block.size > 1 { @region.prefetch(block.offset, min(block.size, read_ahead)) }
@@ -161,6 +173,7 @@ pub fn Pool.join(edit self) -> ignorable Worker {
   claim @rank_of(result) == old @members.size
   claim every offset, word in old @template { @region.word(old @members.size, offset) == word }
 
+  @nursery.move_out(edit @region)
   worker = Worker { id: @next_worker_id }
   @next_worker_id += 1
   @region.add_lane(@template)
@@ -172,6 +185,20 @@ pub fn Pool.join(edit self) -> ignorable Worker {
 // the highest rank takes over its rank. If this fails, nothing has changed.
 pub fn Pool.retire(edit self, worker: Worker, survivor: Worker) fails RetireError {
   // Every counter keeps its total.
+  tested claim every offset, kind in old @folds {
+    if kind is :sum { @column(offset).sum() == (old self).column(offset).sum() }
+  }
+
+  tested claim if fails {
+    every offset in 0..@folds.size { @column(offset) == (old self).column(offset) }
+  }
+
+  @nursery.move_out(edit @region)
+  @retire_in_region(worker, survivor)
+}
+
+// Retires a worker, once every copy is in the region.
+fn Pool.retire_in_region(edit self, worker: Worker, survivor: Worker) fails RetireError {
   claim every offset, kind in old @folds {
     if kind is :sum {
       @region.column(offset).sum() == (old @region).column(offset).sum()
@@ -203,8 +230,15 @@ pub fn Pool.usage(self) -> List<ChunkUsage> {
   })
 }
 
-fn Pool.record_initial(edit self, offset: Size, initial: [Int]) {
-  if offset >= @template.size and initial.all(word => word == 0) { return }
+// Gives a new block its contents, for every worker and for those who join later.
+fn Pool.initialize(edit self, offset: Size, initial: [Int]) {
+  is_zero = initial.all(word => word == 0)
+  can_wait = is_zero and @region.lane_count >= min_nursery_workers
+  if not (can_wait and @nursery.admit(edit @region, offset, initial.size)) {
+    @region.write_to_all(offset, initial)
+  }
+
+  if is_zero and offset >= @template.size { return }
   @template.grow_to(offset + initial.size, 0)
   @template[offset..offset + initial.size].copy_from(initial)
 }
@@ -235,4 +269,16 @@ spec fn Pool.can_fold(self, worker: Worker, survivor: Worker) -> Bool {
       Int.min_value() <= @region.word(from, offset) + @region.word(into, offset) <= Int.max_value()
     }
   }
+}
+
+// Each worker's copy of one word of a block.
+spec fn Pool.copies_of_word(self, block: Block, index: Int) -> [Int] {
+  start = @nursery.find(block.offset) else return @region.column(block.offset + index)
+  @nursery.column(start + index)
+}
+
+// Each worker's word at an offset, wherever it's kept.
+spec fn Pool.column(self, offset: Int) -> [Int] {
+  position = @nursery.position_of(offset) else return @region.column(offset)
+  @nursery.column(position).first_items(@region.lane_count)
 }

@@ -74,6 +74,33 @@ test "a worker's failure reaches the caller" {
   expect pool.run((rank, _) => if rank == 1 { fail Stalled { rank } }) fails Stalled { rank: 1 }
 }
 
+test "every worker has a new block's contents, even after a run in which some failed" {
+  var pool = Pool.new(16)
+  pool.free(pool.allocate([7, 7]))
+  block = pool.allocate([0, 0])
+  pool.copy_of(block, pool.workers()[15])[1] = 3
+  expect pool.run((rank, _) => if rank >= 1 { fail Stalled { rank } }) fails Stalled { rank: 1 }
+  expect pool.total(block) == 0 and pool.total(block, 1) == 3
+}
+
+test "a change to a block that's still in the nursery survives whatever comes next" {
+  var pool = Pool.new(16, Options { unit_words: 8 })
+  pool.free(pool.allocate([7; 8]))
+  block = pool.allocate([0, 0])
+  workers = pool.workers()
+  pool.copy_of(block, workers[2])[1] = 3
+  expect pool.nursery.find(block.offset) is not none
+  match each(0..5) {
+    0 => {}
+    1 => pool.run((_, _) => {})
+    2 => pool.join()
+    3 => pool.retire(workers[2], survivor: workers[5])
+    else => for _ in 0..9 { expect pool.total(pool.allocate([0, 0]), 1) == 0 }
+  }
+
+  expect pool.total(block) == 0 and pool.total(block, 1) == 3
+}
+
 test "a new worker sees the initial contents, and not what the others have written" {
   var pool = Pool.new(2, Options { unit_words: 3 })
   counter = pool.allocate([0])

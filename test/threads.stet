@@ -10,7 +10,7 @@ const rounds = 24
 type Tracked { block: Block, initial: Int, total: Int }
 
 fn allocate_any(edit pool: Pool, edit rng: Rng) -> Tracked {
-  initial = rng.below(100)
+  initial = if rng.chance(0.5) { 0 } else { rng.below(100) }
   block = pool.allocate(List.filled(if rng.chance(0.75) { 1 } else { rng.between(2, 80) }, initial))
   Tracked { block, initial, total: initial * pool.workers().size }
 }

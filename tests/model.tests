@@ -64,6 +64,15 @@ fn World.run(edit self) {
   }
 }
 
+fn World.edit_copy(edit self) {
+  if @blocks.is_empty() or @workers.is_empty() { return }
+  worker = @workers[@rng.below(@workers.size)]
+  edit tracked = @blocks[@rng.below(@blocks.size)]
+  (index, word) = (@rng.below(tracked.initial.size), random_word(edit @rng))
+  @pool.copy_of(tracked.block, worker)[index] = word
+  tracked.copies[worker][index] = word
+}
+
 fn World.join(edit self) {
   worker = @pool.join()
   @workers.push(worker)
@@ -119,9 +128,10 @@ fn World.compare(self) {
   }
 }
 
-test "a pool agrees with the model after every step" (seed: u32, size: u8) {
+test "a pool agrees with the model after every step" (seed: u32, size: u8, is_crowded: Bool) {
   unit_words = Int(size) % 70 + 1
-  pool = Pool.new(Int(seed) % 4, Options { unit_words, max_chunks })
+  worker_count = Int(seed) % 4 + if is_crowded { 8 } else { 0 }
+  pool = Pool.new(worker_count, Options { unit_words, max_chunks })
   workers = pool.workers()
   var world = World {
     pool,
@@ -132,11 +142,12 @@ test "a pool agrees with the model after every step" (seed: u32, size: u8) {
   }
 
   for _ in 0..60 {
-    match world.rng.below(11) {
+    match world.rng.below(13) {
       0..=3 => world.allocate()
       4 | 5 => world.free()
       6 => world.run()
       7 | 8 => world.join()
+      9 | 10 => world.edit_copy()
       else => world.retire()
     }
 

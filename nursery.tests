@@ -1,0 +1,50 @@
+import random
+
+// The plain version writes each new block straight into every lane.
+test "it leaves the same words as writing them at once" (seed: u32, lanes: u8) {
+  lane_count = Int(lanes) % 5 + 1
+  var rng = random.new(seed), nursery = Nursery.new(), sizes_by_offset = Map<Size, Size>()
+  var home = Region.new(lane_count, 80), plain = Region.new(lane_count, 80)
+  for _ in 0..100 {
+    offset = 10 * rng.below(8)
+    size = sizes_by_offset.get(offset) else {
+      wanted = rng.between(1, 10)
+      expect nursery.admit(edit home, offset, wanted)
+      plain.write_to_all(offset, List.filled(wanted, 0))
+      sizes_by_offset[offset] = wanted
+      continue
+    }
+
+    if rng.chance(0.4) {
+      nursery.forget(offset)
+      sizes_by_offset.swap_remove(offset)
+      continue
+    }
+
+    (number, index, word) = (rng.below(lane_count), rng.below(size), rng.between(-9, 9))
+    plain.lane(number)[offset + index] = word
+    if nursery.find(offset) is some(start) {
+      nursery.lane(number)[start + index] = word
+      expect nursery.total(start + index) == plain.total(offset + index)
+    } else {
+      home.lane(number)[offset + index] = word
+    }
+  }
+
+  _ = nursery.move_out_and_run(edit home, (_, _) => {})
+  for offset, size in sizes_by_offset {
+    for number in 0..lane_count {
+      expect home.lane(number)[offset..offset + size] == plain.lane(number)[offset..offset + size]
+    }
+  }
+}
+
+test "blocks are moved out when there are too many of them" {
+  var home = Region.new(4, 8 * max_blocks), nursery = Nursery.new()
+  home.write_to_all(0, List.filled(max_blocks, 7))
+  for offset in 0..max_blocks { expect nursery.admit(edit home, offset, 1) }
+  nursery.lane(3)[0] = 5
+  expect nursery.admit(edit home, max_blocks, 1)
+  expect nursery.find(0) is none and home.total(0) == 5 and home.total(max_blocks - 1) == 0
+  expect nursery.find(max_blocks) == 0 and nursery.total(0) == 0
+}
