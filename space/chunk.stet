@@ -7,39 +7,51 @@ pub type Chunk {
   // A bit is set if its word is in use. At least one bit follows the unit's last word, and all such
   // bits are set, so a scan for the end of a gap needs no other limit.
   used: List<u64>,
+  // For each item of the map, the largest gap that starts in it.
+  item_gaps: List<Size>,
   pub readonly free_words: Size,
   // This hint is always exact, so a request never searches a chunk that can't hold it.
   pub readonly largest_gap: Size,
-  // No word before this one is free.
+  // No item before this one has a free word.
   search_from: Size = 0,
 }
 
 pub fn Chunk.new(unit_words: Size) -> Chunk {
-  var used = List.filled(unit_words / 64, u64(0))
-  used.push(all_ones <<% (unit_words % 64))
-  Chunk { used, free_words: unit_words, largest_gap: unit_words }
+  var used = List.filled(unit_words / 64 + 1, u64(0))
+  used[unit_words / 64] = all_ones <<% (unit_words % 64)
+  var item_gaps = List<Size>.filled(unit_words.ceil_div(64), 0)
+  item_gaps[0] = unit_words
+  Chunk { used, item_gaps, free_words: unit_words, largest_gap: unit_words }
 }
 
 // Takes `size` words from the start of the first gap that holds them, and returns where that is.
 pub fn Chunk.reserve(edit self, size: Size) -> Size {
   require 1 <= size <= @largest_gap
 
-  @search_from = @next_free(@search_from)
-  var start = @search_from, end = @next_used(start), unseen = @free_words, largest_other = 0
-  while end - start < size {
-    largest_other = max(largest_other, end - start)
-    unseen -= end - start
-    start = @next_free(end)
-    end = @next_used(start)
+  var index = @search_from
+  while @item_gaps[index] == 0 { index += 1 }
+  @search_from = index
+  while @item_gaps[index] < size { index += 1 }
+
+  var starts = @gap_starts(index), start = 0, gap = 0, largest_other = 0
+  while gap < size {
+    largest_other = max(largest_other, gap)
+    start = index * 64 + starts.trailing_zeros()
+    gap = @next_used(start) - start
+    starts &= starts - 1
   }
 
-  gap = end - start
-  if gap == @largest_gap {
-    @largest_gap = @largest_gap_from(end, unseen - gap, max(largest_other, gap - size))
-  }
-
-  @flip(start, start + size)
+  end = start + size
+  @item_gaps[index] = max(largest_other, @largest_gap_at(index, starts))
+  if gap > size { @item_gaps[end / 64] = max(@item_gaps[end / 64], gap - size) }
+  @flip(start, end)
   @free_words -= size
+  if gap - size == @free_words {  // This was the only gap.
+    @largest_gap = @free_words
+  } else if gap == @largest_gap {
+    @largest_gap = largest(@item_gaps)
+  }
+
   start
 }
 
@@ -47,36 +59,43 @@ pub fn Chunk.release(edit self, start: Size, size: Size) {
   require size >= 1, @is_used(start, start + size)
 
   end = start + size
-  merged = @next_used(end) - @gap_start(start)
+  first = @gap_start(start)
+  merged = @next_used(end) - first
   @flip(start, end)
+  @item_gaps[first / 64] = max(@item_gaps[first / 64], merged)
+
+  // A gap that followed the block no longer starts there.
+  if (end / 64 != first / 64) & (first + merged > end) {
+    @item_gaps[end / 64] = @largest_gap_at(end / 64, @gap_starts(end / 64))
+  }
+
   @free_words += size
   @largest_gap = max(@largest_gap, merged)
-  @search_from = min(@search_from, start)
+  @search_from = min(@search_from, first / 64)
 }
 
-// Returns the size of the largest gap from `from` on, or `at_least` if that's more. Those gaps have
-// `free_words` words in all, so the scan stops once too few are left to make a larger one.
-fn Chunk.largest_gap_from(self, from: Size, free_words: Size, at_least: Size) -> Size {
-  var largest = at_least, unseen = free_words, end = from
-  while largest < min(unseen, @largest_gap) {
-    start = @next_free(end)
-    end = @next_used(start)
-    largest = max(largest, end - start)
-    unseen -= end - start
-  }
-
-  largest
+simd fn largest(gaps: [Size]) -> Size {
+  var most: Size = 0
+  for gap in gaps { most = max(most, gap) }
+  most
 }
 
-// Returns the first free word from `from` on. There has to be one.
-fn Chunk.next_free(self, from: Size) -> Size {
-  var index = from / 64, bits = ~@used[index] & (all_ones <<% (from % 64))
-  while bits == 0 {
-    index += 1
-    bits = ~@used[index]
+// Returns a bit for each gap that starts in an item of the map.
+fn Chunk.gap_starts(self, index: Size) -> u64 {
+  previous = if index == 0 { all_ones } else { @used[index - 1] }
+  ~@used[index] & ((@used[index] <<% 1) | (previous >> 63))
+}
+
+// Returns the size of the largest of some of an item's gaps, or 0 if there are none.
+fn Chunk.largest_gap_at(self, index: Size, starts: u64) -> Size {
+  var most = 0, rest = starts
+  while rest != 0 {
+    start = index * 64 + rest.trailing_zeros()
+    most = max(most, @next_used(start) - start)
+    rest &= rest - 1
   }
 
-  index * 64 + bits.trailing_zeros()
+  most
 }
 
 // Returns the first used word from `from` on, or the end of the unit.

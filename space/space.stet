@@ -3,23 +3,33 @@
 
 import ./chunk { Chunk }
 import ./ranking { Ranking }
+import ./shortlist { Shortlist }
 
 pub type UnitWords = Size where it >= 1
 
 pub type Space {
   pub readonly unit_words: UnitWords,
   pub readonly chunks: List<Chunk> = [],
-  ranking: Ranking,
+  finder: Finder,
 }
 
+// Both find the same chunk. A space changes to a Ranking when it outgrows a Shortlist.
+type Finder = few(Shortlist) | many(Ranking)
+
 pub fn Space.new(unit_words: UnitWords) -> Space {
-  Space { unit_words, ranking: Ranking.new(unit_words) }
+  Space { unit_words, finder: :few(Shortlist.new()) }
 }
 
 // The number of offsets, whether they're used or free.
 pub fn Space.size(self) -> Size { @chunks.size * @unit_words }
 
 pub fn Space.add_chunk(edit self) {
+  is_outgrown = @chunks.size == shortlist.max_chunks or @unit_words > shortlist.max_unit_words
+  if @finder is :few(_) and is_outgrown {
+    @finder = :many(Ranking.new(@unit_words))
+    for number in 0..@chunks.size { @rank(number) }
+  }
+
   @chunks.push(Chunk.new(@unit_words))
   @rank(@chunks.size - 1)
 }
@@ -28,7 +38,11 @@ pub fn Space.add_chunk(edit self) {
 pub fn Space.reserve(edit self, size: Size) -> Size? {
   require size >= 1
 
-  number = try @ranking.fullest_that_fits(size)
+  number = try match edit @finder {
+    :few(list) => list.fullest_that_fits(size)
+    :many(heaps) => heaps.fullest_that_fits(size)
+  }
+
   start = @chunks[number].reserve(size)
   @rank(number)
   number * @unit_words + start
@@ -43,5 +57,9 @@ pub fn Space.release(edit self, offset: Size, size: Size) {
 }
 
 fn Space.rank(edit self, number: Size) {
-  @ranking.update(number, @chunks[number].free_words, @chunks[number].largest_gap)
+  (free_words, gap) = (@chunks[number].free_words, @chunks[number].largest_gap)
+  match edit @finder {
+    :few(list) => list.update(number, free_words, gap)
+    :many(heaps) => heaps.update(number, free_words, gap)
+  }
 }

@@ -17,10 +17,30 @@ test "a block never spans two chunks" {
   expect space.reserve(33) is none
 }
 
+test "the fullest chunk is still found once there are too many for a shortlist" {
+  var space = Space.new(4)
+  for number in 0..shortlist.max_chunks + 2 {
+    space.add_chunk()
+    expect space.reserve(if number == 700 { 3 } else { 4 }) == 4 * number
+  }
+
+  space.release(8, 4)
+  expect space.finder is :many(_)
+  expect [1, 1, 4].map(size => space.reserve(size)) == [2803, 8, none]
+}
+
+test "a unit may be too large for a shortlist" {
+  unit_words = shortlist.max_unit_words + each(0, 1)
+  var space = Space.new(unit_words)
+  for _ in 0..2 { space.add_chunk() }
+  expect [unit_words - 1, 2, 1].map(size => space.reserve(size)) == [0, unit_words, unit_words - 1]
+}
+
 test "it picks the same offsets as the plain allocator" (seed: u32, size: u8, most: u8) {
   unit_words = Int(size) % 140 + 1
   var rng = random.new(seed), blocks = List<(Int, Int)>()
   var space = Space.new(unit_words), model = PlainSpace { unit_words }
+  if each(false, true) { space.finder = :many(Ranking.new(unit_words)) }
   for _ in 0..100 {
     if not blocks.is_empty() and rng.chance(0.4) {
       (offset, held) = blocks.swap_remove(rng.below(blocks.size))
