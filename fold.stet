@@ -1,5 +1,10 @@
 // How a retiring worker's values are combined with a survivor's, word by word.
 
+import parallel
+
+// How many words a thread takes at a time.
+pub const piece_words = 1 << 15
+
 pub type Fold =
   | sum  // For counters and histograms.
   | min
@@ -7,30 +12,69 @@ pub type Fold =
   | bit_or   // For sets of flags, and Bloom filters.
   | discard  // For scratch space. The survivor keeps its own values.
 
-// Returns the survivor's new words, or none if a sum doesn't fit in a word.
-pub fn fold_words(folds: [Fold], survivor: [Int], retiring: [Int]) -> List<Int>? {
-  require folds.size <= survivor.size, folds.size <= retiring.size
-  claim (result is none) == any offset, fold in folds {
-    fold is :sum and not Int.min_value() <= survivor[offset] + retiring[offset] <= Int.max_value()
-  }
-
-  claim if result is some(folded) {
-    folded.size == folds.size and every offset, fold in folds {
-      if fold is :sum { folded[offset] == survivor[offset] + retiring[offset] }
+// Folds `retiring` into `survivor`. If a sum wouldn't fit in a word, it changes nothing and returns
+// false.
+pub fn fold_words(folds: [Fold], edit survivor: [Int], retiring: [Int]) -> Bool {
+  require survivor.size == folds.size, retiring.size == folds.size
+  tested claim result == every offset, fold in folds {
+    if fold is :sum {
+      Int.min_value() <= (old survivor)[offset] + retiring[offset] <= Int.max_value()
     }
   }
 
-  var folded = List.filled(folds.size, 0)
-  for offset, fold in folds {
-    folded[offset] = try fold.apply(survivor[offset], retiring[offset])
+  tested claim result or survivor == old survivor
+  tested claim if result {
+    every offset, fold in folds {
+      if fold is :sum {
+        survivor[offset] == (old survivor)[offset] + retiring[offset]
+      }
+    }
   }
 
-  folded
+  pieces = folds.size.ceil_div(piece_words)
+  fits = parallel.filled_by(
+    pieces,
+    k => sums_fit(
+      folds.chunk_up_to(k, piece_words),
+      survivor.chunk_up_to(k, piece_words),
+      retiring.chunk_up_to(k, piece_words),
+    ),
+  )
+
+  if fits.has(false) { return false }
+  survivor.parallel_chunks(piece_words, (start, edit piece) => {
+    end = start + piece.size
+    fold_piece(folds[start..end], edit piece, retiring[start..end])
+  })
+
+  true
 }
 
-fn Fold.apply(self, survivor: Int, retiring: Int) -> Int? {
+simd fn sums_fit(folds: [Fold], survivor: [Int], retiring: [Int]) -> Bool {
+  require survivor.size == folds.size, retiring.size == folds.size
+
+  // A sum overflows if its wrapped value differs in sign from both of its terms.
+  var signs = 0
+  for offset in 0..folds.size {
+    wrapped = survivor[offset] +% retiring[offset]
+    differs = (survivor[offset] ^ wrapped) & (retiring[offset] ^ wrapped)
+    signs |= if folds[offset] is :sum { differs } else { 0 }
+  }
+
+  signs >= 0
+}
+
+fn fold_piece(folds: [Fold], edit survivor: [Int], retiring: [Int]) {
+  require survivor.size == folds.size, retiring.size == folds.size
+
+  for offset, fold in folds {
+    survivor[offset] = fold.apply(survivor[offset], retiring[offset])
+  }
+}
+
+fn Fold.apply(self, survivor: Int, retiring: Int) -> Int {
   match self {
-    :sum => survivor.checked_add(retiring)
+    :sum => survivor + retiring
     :min => min(survivor, retiring)
     :max => max(survivor, retiring)
     :bit_or => survivor | retiring

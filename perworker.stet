@@ -5,7 +5,7 @@
 
 pub module
 
-import ./fold { fold_words }
+import ./fold
 import ./nursery { Nursery }
 import ./region { Region }
 import ./space/space { Space }
@@ -211,9 +211,7 @@ fn Pool.retire_in_region(edit self, worker: Worker, survivor: Worker) fails Reti
   from = @rank_of(worker) else fail :unknown_worker
   into = @rank_of(survivor) else fail :unknown_worker
   if from == into { fail :same_worker }
-  folded = fold_words(@folds, @region.lane(into), @region.lane(from)) else fail :overflow
-
-  @region.merge_lanes(from, into, folded)
+  if not @region.merge_lanes(from, into, @folds) { fail :overflow }
   @members.swap_remove(worker)
 }
 
@@ -264,11 +262,7 @@ fn Pool.add_chunk(edit self) fails AllocateError {
 spec fn Pool.can_fold(self, worker: Worker, survivor: Worker) -> Bool {
   from = @members.position(worker) else return false
   into = @members.position(survivor) else return false
-  worker != survivor and every offset, kind in @folds {
-    if kind is :sum {
-      Int.min_value() <= @region.word(from, offset) + @region.word(into, offset) <= Int.max_value()
-    }
-  }
+  worker != survivor and @region.can_merge(from, into, @folds)
 }
 
 // Each worker's copy of one word of a block.

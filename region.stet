@@ -9,6 +9,7 @@
 // lane, so that a thread can be lent all of its own copies, and no others, as one slice.
 
 import parallel
+import ./fold { Fold, fold_words, piece_words }
 
 // This is 128 bytes, which covers processors with lines of that size, and those that fetch lines of
 // 64 in pairs. A list's alignment can't be chosen, so lanes are kept a whole line apart, from each
@@ -88,29 +89,32 @@ pub fn Region.add_lane(edit self, contents: [Int]) {
   @lane_count += 1
 }
 
-// Overwrites the start of lane `into` with `merged`, and removes lane `from`.
-pub fn Region.merge_lanes(edit self, from: Size, into: Size, merged: [Int]) {
-  require from < @lane_count, into < @lane_count, from != into, merged.size <= @lane_size
-  claim @lane_count == old @lane_count - 1
-  claim every offset in 0..merged.size {
-    @column(offset).sum()
-      == (old self).column(offset).sum()
-        + merged[offset]
-        - (old self).word(from, offset)
-        - (old self).word(into, offset)
+// Folds the start of lane `from` into lane `into`, and removes it. If a sum wouldn't fit in a word,
+// it changes nothing and returns false.
+pub fn Region.merge_lanes(edit self, from: Size, into: Size, folds: [Fold]) -> Bool {
+  require from < @lane_count, into < @lane_count, from != into, folds.size <= @lane_size
+  claim if result { @lane_count == old @lane_count - 1 } else { identical(self, old self) }
+  claim result == (old self).can_merge(from, into, folds)
+  claim every offset, kind in folds {
+    if kind is :sum { @column(offset).sum() == (old self).column(offset).sum() }
   }
 
-  @write(into, merged)
+  if not @fold_lane(from, into, folds) { return false }
   @swap_remove_lane(from)
+  true
 }
 
-fn Region.write(edit self, number: Size, contents: [Int]) {
-  require number < @lane_count, contents.size <= @lane_size
-  claim every offset, word in contents {
-    @column(offset) == (old self).column(offset).with_item_at(number, word)
-  }
+fn Region.fold_lane(edit self, from: Size, into: Size, folds: [Fold]) -> Bool {
+  require from < @lane_count, into < @lane_count, from != into, folds.size <= @lane_size
 
-  @lane(number)[..contents.size].copy_from(contents)
+  (source, target, size) = (@lane_start(from), @lane_start(into), folds.size)
+  @words.edit_split(max(source, target), (edit low, edit high) => {
+    if source < target {
+      fold_words(folds, edit high[..size], low[source..source + size])
+    } else {
+      fold_words(folds, edit low[target..target + size], high[..size])
+    }
+  })
 }
 
 // Removes a lane by moving the last one into its place, so that there are never any holes.
@@ -122,9 +126,24 @@ fn Region.swap_remove_lane(edit self, number: Size) {
   }
 
   last_start = @lane_start(@lane_count - 1)
-  @words.copy_items(last_start, @lane_start(number), @lane_size)
+  (start, size) = (@lane_start(number), @lane_size)
+  if start < last_start {
+    @words.edit_split(last_start, (edit others, edit last) => {
+      copy_in_parallel(edit others[start..start + size], last[..size])
+    })
+  }
+
   @words.truncate(last_start)
   @lane_count -= 1
+}
+
+fn copy_in_parallel(edit target: [Int], source: [Int]) {
+  require target.size == source.size
+
+  target.parallel_chunks(
+    piece_words,
+    (start, edit piece) => piece.copy_from(source[start..start + piece.size]),
+  )
 }
 
 // Makes each lane longer. The words move in memory, but keep their offsets.
@@ -180,6 +199,15 @@ pub spec fn Region.word(self, number: Int, offset: Int) -> Int {
 // The words at one offset of every lane.
 pub spec fn Region.column(self, offset: Int) -> [Int] {
   range_list(0, @lane_count).map(number => @word(number, offset))
+}
+
+// Whether each sum of two lanes' words fits in one.
+pub spec fn Region.can_merge(self, from: Int, into: Int, folds: [Fold]) -> Bool {
+  every offset, kind in folds {
+    if kind is :sum {
+      Int.min_value() <= @word(from, offset) + @word(into, offset) <= Int.max_value()
+    }
+  }
 }
 
 // The code's lanes are where `position` says.
