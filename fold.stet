@@ -53,15 +53,20 @@ pub fn fold_words(folds: [Fold], edit survivor: [Int], retiring: [Int]) -> Bool 
 simd fn sums_fit(folds: [Fold], survivor: [Int], retiring: [Int]) -> Bool {
   require survivor.size == folds.size, retiring.size == folds.size
 
-  // A sum overflows if its wrapped value differs in sign from both of its terms.
   var signs = 0
   for offset in 0..folds.size {
-    wrapped = survivor[offset] +% retiring[offset]
-    differs = (survivor[offset] ^ wrapped) & (retiring[offset] ^ wrapped)
-    signs |= if folds[offset] is :sum { differs } else { 0 }
+    sign = overflow_sign(survivor[offset], retiring[offset])
+    signs |= if folds[offset] is :sum { sign } else { 0 }
   }
 
   signs >= 0
+}
+
+// Is negative if `a + b` doesn't fit in a word, which is when the wrapped sum differs in sign from
+// both. Unlike `checked_add`, it can be vectorized.
+pub inline fn overflow_sign(a: Int, b: Int) -> Int {
+  wrapped = a +% b
+  (a ^ wrapped) & (b ^ wrapped)
 }
 
 fn fold_piece(folds: [Fold], edit survivor: [Int], retiring: [Int]) {

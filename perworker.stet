@@ -9,6 +9,7 @@ import ./fold
 import ./nursery { Nursery }
 import ./region { Region }
 import ./space/space { Space }
+import ./totals { Sums }
 
 // How many words of a table `total` loads at once. Past that, the processor sees the pattern.
 const read_ahead = 64
@@ -83,6 +84,9 @@ RetireError is Shown {
 }
 
 pub data ChunkUsage { free_words: Size, largest_gap: Size }
+
+// Every block's totals, as they were when `Pool.totals` was called.
+pub type Totals { sums: Sums }
 
 pub fn Pool.new(worker_count: Size, options: Options = Options {}) -> Pool {
   Pool {
@@ -166,6 +170,21 @@ pub fn Pool.total(self, block: Block, index: Int = 0) -> i128 {
   // Whoever reads a table's first word is likely to go on to the rest.
   if index == 0 and block.size > 1 { @region.prefetch(block.offset, min(block.size, read_ahead)) }
   @region.total(block.offset + index)
+}
+
+// Works out the total of every word of every block, on several threads. For a report on most of a
+// pool's blocks, that's faster than calling `total` for each word.
+pub fn Pool.totals(edit self) -> Totals {
+  @nursery.move_out(edit @region)
+  Totals { sums: Sums.new(@region, @space.size()) }
+}
+
+// Returns what `Pool.total` would have when these were worked out. The block has to be older than
+// they are, and nothing checks that.
+pub fn Totals.total(self, block: Block, index: Int = 0) -> i128 {
+  require 0 <= index < block.size
+
+  @sums.at(block.at(index))
 }
 
 // Adds a worker, whose copy of each block has that block's initial contents.

@@ -33,6 +33,7 @@ test "a total is exact even if it's too large for a word" {
   var pool = Pool.new(3)
   counter = pool.allocate([Int.max_value()])
   expect pool.total(counter) == i128(Int.max_value()) * 3
+  expect pool.totals().total(counter) == i128(Int.max_value()) * 3
 }
 
 test "a request that's refused changes nothing" {

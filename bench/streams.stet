@@ -1,7 +1,8 @@
 // A streaming service's load, in which streams open and close while 16 workers record events.
 //
-// Usage: streams [ROUNDS [STREAMS]]. It prints a checksum of every total that it read, which is the
-// same for any correct pool, and logs how long each part took.
+// Usage: streams [ROUNDS [STREAMS [by-word]]]. It prints a checksum of every total that it read,
+// which is the same for any correct pool, and logs how long each part took. With by-word, a report
+// calls `total` for each word, instead of `totals` once.
 
 import perworker { Block, Pool }
 import random { Rng }
@@ -46,15 +47,24 @@ fn serve(edit pool: Pool, streams: [Stream], round: Int) {
   })
 }
 
-fn Service.report(edit self) {
-  var checksum = @checksum
-  for stream in @streams {
-    checksum = mix(checksum, @pool.total(stream.packets))
-    checksum = mix(checksum, @pool.total(stream.bytes))
-    for index in 0..stream.sizes.size { checksum = mix(checksum, @pool.total(stream.sizes, index)) }
+fn Service.report(edit self, is_by_word: Bool) {
+  if is_by_word {
+    @checksum = mix_totals(@checksum, @streams, (block, index) => @pool.total(block, index))
+  } else {
+    totals = @pool.totals()
+    @checksum = mix_totals(@checksum, @streams, (block, index) => totals.total(block, index))
+  }
+}
+
+fn mix_totals(start: u64, streams: [Stream], total: fn(Block, Int) -> i128) -> u64 {
+  var checksum = start
+  for stream in streams {
+    checksum = mix(checksum, total(stream.packets, 0))
+    checksum = mix(checksum, total(stream.bytes, 0))
+    for index in 0..stream.sizes.size { checksum = mix(checksum, total(stream.sizes, index)) }
   }
 
-  @checksum = checksum
+  checksum
 }
 
 fn mix(checksum: u64, total: i128) -> u64 { checksum *% 31 +% u64.wrap(total) }
@@ -74,12 +84,13 @@ fn time<E>(edit spent: Map<Text, Duration>, part: Str, work: fn() fails E) fails
 fn argument(position: Size, default: Size) -> Size {
   args = Env.args()
   text = args.get(position) else return default
-  text.to_int() else panic("usage: streams [ROUNDS [STREAMS]]")
+  text.to_int() else panic("usage: streams [ROUNDS [STREAMS [by-word]]]")
 }
 
 fn main() {
   rounds = argument(0, default: 2000)
   stream_count = argument(1, default: 10_000)
+  is_by_word = Env.args().size > 2 and Env.args()[2] == "by-word"
   var service = Service { pool: Pool.new(worker_count), rng: random.new(1) }
   var spent = Map<Text, Duration>()
   time(edit spent, "grow", () => {
@@ -97,7 +108,7 @@ fn main() {
 
     time(edit spent, "events", () => serve(edit service.pool, service.streams, round))
     if round % 10 == 0 {
-      time(edit spent, "totals", () => service.report())
+      time(edit spent, "totals", () => service.report(is_by_word))
       time(edit spent, "join and retire", () => service.replace_worker())
     }
   }

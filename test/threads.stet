@@ -43,10 +43,10 @@ fn retire_any(edit pool: Pool, edit rng: Rng) {
   pool.retire(pair[0], survivor: pair[1])
 }
 
-fn check_totals(pool: Pool, blocks: [Tracked]) {
+fn check_totals(blocks: [Tracked], total: fn(Block, Int) -> i128) {
   for tracked in blocks {
     for index in 0..tracked.block.size {
-      if pool.total(tracked.block, index) != tracked.total { panic("a total is wrong") }
+      if total(tracked.block, index) != tracked.total { panic("a total is wrong") }
     }
   }
 }
@@ -63,6 +63,8 @@ fn main() {
     }
 
     if round % 3 == 2 { retire_any(edit pool, edit rng) } else { join(edit pool, edit blocks) }
-    check_totals(pool, blocks)
+    check_totals(blocks, (block, index) => pool.total(block, index))
+    totals = pool.totals()
+    check_totals(blocks, (block, index) => totals.total(block, index))
   }
 }

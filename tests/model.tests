@@ -111,6 +111,16 @@ fn Tracked.folded(self, leaving: Worker, survivor: Worker) -> List<i128> {
   })
 }
 
+// `compare` then checks each `total` against the model.
+fn World.report(edit self) {
+  totals = @pool.totals()
+  for tracked in @blocks {
+    for index in 0..tracked.block.size {
+      expect totals.total(tracked.block, index) == @pool.total(tracked.block, index)
+    }
+  }
+}
+
 fn World.compare(self) {
   expect Set.of(@pool.workers()) == Set.of(@workers)
   expect @pool.usage().map(chunk => (Int(chunk.free_words), Int(chunk.largest_gap)))
@@ -142,12 +152,13 @@ test "a pool agrees with the model after every step" (seed: u32, size: u8, is_cr
   }
 
   for _ in 0..60 {
-    match world.rng.below(13) {
+    match world.rng.below(14) {
       0..=3 => world.allocate()
       4 | 5 => world.free()
       6 => world.run()
       7 | 8 => world.join()
       9 | 10 => world.edit_copy()
+      11 => world.report()
       else => world.retire()
     }
 
