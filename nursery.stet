@@ -4,7 +4,7 @@
 // worker. Here there's nothing to write, since unused words are always zero. They're seldom written
 // later either, and pages that are only read take no memory.
 
-import ./region { Region }
+import ./region { Region, line_words }
 
 // These keep the slots in the cache. When the nursery is full, its blocks are moved out early.
 const max_words = 1 << 16
@@ -119,15 +119,38 @@ simd fn Nursery.copy_lane(self, number: Size, edit lane: [Int]) -> Bool {
   var bits = 0
   for word in words { bits |= word }
 
-  for offset, slot in @slots_by_offset {
-    if slot.size == 1 {
-      lane[offset] = words[slot.start]
-    } else {
-      lane[offset..offset + slot.size].copy_from(words[slot.start..slot.start + slot.size])
-    }
+  if bits == 0 {
+    for offset, slot in @slots_by_offset { write_zeros(edit lane[offset..offset + slot.size]) }
+    return false
   }
 
-  bits != 0
+  for offset, slot in @slots_by_offset {
+    lane[offset..offset + slot.size].copy_from(words[slot.start..slot.start + slot.size])
+  }
+
+  true
+}
+
+// Stores that miss the cache wait for each other, but prefetches don't, so each line gets one
+// first.
+inline fn write_zeros(edit words: [Int]) {
+  words.prefetch(words.size - 1)
+  if words.size == 1 {
+    words[0] = 0
+  } else if words.size < line_words {
+    words.fill(0)
+  } else {
+    last = words.size - line_words
+    var start: Size = 0
+    while start < last {
+      words.prefetch(start)
+      for k in 0..line_words { words[start + k] = 0 }
+      start += line_words
+    }
+
+    words.prefetch(last)
+    for k in 0..line_words { words[last + k] = 0 }
+  }
 }
 
 fn Nursery.wipe_lane(edit self, number: Size) { @lane(number)[..@used].fill(0) }

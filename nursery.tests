@@ -4,11 +4,11 @@ import random
 test "it leaves the same words as writing them at once" (seed: u32, lanes: u8) {
   lane_count = Int(lanes) % 5 + 1
   var rng = random.new(seed), nursery = Nursery.new(), sizes_by_offset = Map<Size, Size>()
-  var home = Region.new(lane_count, 80), plain = Region.new(lane_count, 80)
+  var home = Region.new(lane_count, 160), plain = Region.new(lane_count, 160)
   for _ in 0..100 {
-    offset = 10 * rng.below(8)
+    offset = 20 * rng.below(8)
     size = sizes_by_offset.get(offset) else {
-      wanted = rng.between(1, 10)
+      wanted = rng.between(1, 20)
       expect nursery.admit(edit home, offset, wanted)
       plain.write_to_all(offset, List.filled(wanted, 0))
       sizes_by_offset[offset] = wanted

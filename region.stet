@@ -16,7 +16,7 @@ import ./fold { Fold, fold_words, piece_words }
 // other and from whatever is next to the list.
 const padding = 16
 
-const line_words = 8
+pub const line_words = 8
 
 // A list that grows bit by bit has small pages for its first 10 MB, which slows each visit to them.
 // So at 4 MB, the words move to a list with ample capacity, which has huge pages almost from its
