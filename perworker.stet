@@ -113,7 +113,7 @@ pub fn Pool.allocate(edit self, initial: [Int], on_retire: Fold = :sum) -> Block
   }
 
   @initialize(offset, initial)
-  @folds[offset..offset + size].fill(on_retire)
+  @set_folds(offset, size, on_retire)
   Block { offset, size }
 }
 
@@ -121,7 +121,7 @@ pub fn Pool.allocate(edit self, initial: [Int], on_retire: Fold = :sum) -> Block
 pub fn Pool.free(edit self, take block: Block) {
   @space.release(block.offset, block.size)
   @nursery.forget(block.offset)
-  @folds[block.offset..block.offset + block.size].fill(:discard)
+  @set_folds(block.offset, block.size, :discard)
   @freed_since_widening += block.size
 }
 
@@ -248,7 +248,7 @@ pub fn Pool.usage(self) -> List<ChunkUsage> {
 }
 
 // Gives a new block its contents, for every worker and for those who join later.
-fn Pool.initialize(edit self, offset: Size, initial: [Int]) {
+inline fn Pool.initialize(edit self, offset: Size, initial: [Int]) {
   is_zero = initial.all(word => word == 0)
   can_wait = is_zero and @region.lane_count >= min_nursery_workers
   if not (can_wait and @nursery.admit(edit @region, offset, initial.size)) {
@@ -258,6 +258,13 @@ fn Pool.initialize(edit self, offset: Size, initial: [Int]) {
   if is_zero and offset >= @template.size { return }
   @template.grow_to(offset + initial.size, 0)
   @template[offset..offset + initial.size].copy_from(initial)
+}
+
+// Most blocks are counters, for which a call of `fill` would cost far more than the write.
+inline fn Pool.set_folds(edit self, offset: Size, size: Size, kind: Fold) {
+  @folds.prefetch(offset)
+  @folds.prefetch(offset + size - 1)
+  if size == 1 { @folds[offset] = kind } else { @folds[offset..offset + size].fill(kind) }
 }
 
 fn Pool.add_chunk(edit self) fails AllocateError {

@@ -121,6 +121,7 @@ fn Chunk.gap_start(self, end: Size) -> Size {
 }
 
 fn Chunk.is_used(self, start: Size, end: Size) -> Bool {
+  if end == start + 1 { return (@used[start / 64] >> (start % 64)) % 2 == 1 }
   for index in start / 64..end.ceil_div(64) {
     if (~@used[index] & range_mask(index, start, end)) != 0 { return false }
   }
@@ -129,6 +130,11 @@ fn Chunk.is_used(self, start: Size, end: Size) -> Bool {
 }
 
 fn Chunk.flip(edit self, start: Size, end: Size) {
+  if end == start + 1 {
+    @used[start / 64] ^= u64(1) << (start % 64)
+    return
+  }
+
   for index in start / 64..end.ceil_div(64) { @used[index] ^= range_mask(index, start, end) }
 }
 

@@ -56,7 +56,7 @@ pub fn Space.release(edit self, offset: Size, size: Size) {
   @rank(number)
 }
 
-fn Space.rank(edit self, number: Size) {
+inline fn Space.rank(edit self, number: Size) {
   (free_words, gap) = (@chunks[number].free_words, @chunks[number].largest_gap)
   match edit @finder {
     :few(list) => list.update(number, free_words, gap)
