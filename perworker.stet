@@ -11,9 +11,6 @@ import ./region { Region }
 import ./space/space { Space }
 import ./totals { Sums }
 
-// How many words of a table `total` loads at once. Past that, the processor sees the pattern.
-const read_ahead = 64
-
 // With fewer workers than this, it's quicker to write a new block's copies at once.
 const min_nursery_workers = 6
 
@@ -168,7 +165,7 @@ pub fn Pool.total(self, block: Block, index: Int = 0) -> i128 {
   if @nursery.find(block.offset) is some(start) { return @nursery.total(start + index) }
 
   // Whoever reads a table's first word is likely to go on to the rest.
-  if index == 0 and block.size > 1 { @region.prefetch(block.offset, min(block.size, read_ahead)) }
+  if index == 0 and block.size > 1 { @region.prefetch(block.offset, block.size) }
   @region.total(block.offset + index)
 }
 

@@ -53,10 +53,11 @@ pub fn Region.total(self, offset: Size) -> i128 {
   total
 }
 
-// Starts to load the `size` words at one offset of every lane into the cache.
+// Starts to load the `size` words at one offset of every lane into the cache. It stops after a few
+// lines, since by then the processor sees the pattern.
 pub fn Region.prefetch(self, offset: Size, size: Size) {
   stride = @stride()
-  for index in 0..size + line_words - 1 by line_words {
+  for index in 0..min(size, 8 * line_words) + line_words - 1 by line_words {
     var position = padding + offset + min(index, size - 1)
     while position < @words.size {
       @words.prefetch(position)
@@ -69,6 +70,7 @@ pub fn Region.prefetch(self, offset: Size, size: Size) {
 pub fn Region.write_to_all(edit self, offset: Size, contents: [Int]) {
   require offset + contents.size <= @lane_size
 
+  @prefetch(offset, contents.size)
   for number in 0..@lane_count {
     @lane(number)[offset..offset + contents.size].copy_from(contents)
   }
