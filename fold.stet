@@ -16,14 +16,14 @@ pub type Fold =
 // false.
 pub fn fold_words(folds: [Fold], edit survivor: [Int], retiring: [Int]) -> Bool {
   require survivor.size == folds.size, retiring.size == folds.size
-  tested claim result == every offset, fold in folds {
+  claim result == every offset, fold in folds {
     if fold is :sum {
       Int.min_value() <= (old survivor)[offset] + retiring[offset] <= Int.max_value()
     }
   }
 
-  tested claim result or survivor == old survivor
-  tested claim if result {
+  claim result or survivor == old survivor
+  claim if result {
     every offset, fold in folds {
       if fold is :sum {
         survivor[offset] == (old survivor)[offset] + retiring[offset]
@@ -52,6 +52,11 @@ pub fn fold_words(folds: [Fold], edit survivor: [Int], retiring: [Int]) -> Bool 
 
 simd fn sums_fit(folds: [Fold], survivor: [Int], retiring: [Int]) -> Bool {
   require survivor.size == folds.size, retiring.size == folds.size
+  claim result == every offset, fold in folds {
+    if fold is :sum {
+      Int.min_value() <= survivor[offset] + retiring[offset] <= Int.max_value()
+    }
+  }
 
   var signs = 0
   for offset in 0..folds.size {
@@ -65,12 +70,19 @@ simd fn sums_fit(folds: [Fold], survivor: [Int], retiring: [Int]) -> Bool {
 // Is negative if `a + b` doesn't fit in a word, which is when the wrapped sum differs in sign from
 // both. Unlike `checked_add`, it can be vectorized.
 pub inline fn overflow_sign(a: Int, b: Int) -> Int {
+  claim (result >= 0) == (Int.min_value() <= a + b <= Int.max_value())
+
   wrapped = a +% b
   (a ^ wrapped) & (b ^ wrapped)
 }
 
 fn fold_piece(folds: [Fold], edit survivor: [Int], retiring: [Int]) {
   require survivor.size == folds.size, retiring.size == folds.size
+  claim every offset, fold in folds {
+    if fold is :sum {
+      survivor[offset] == (old survivor)[offset] + retiring[offset]
+    }
+  }
 
   for offset, fold in folds {
     survivor[offset] = fold.apply(survivor[offset], retiring[offset])

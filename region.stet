@@ -108,6 +108,14 @@ pub fn Region.merge_lanes(edit self, from: Size, into: Size, folds: [Fold]) -> B
 
 fn Region.fold_lane(edit self, from: Size, into: Size, folds: [Fold]) -> Bool {
   require from < @lane_count, into < @lane_count, from != into, folds.size <= @lane_size
+  claim result == (old self).can_merge(from, into, folds)
+  claim result or identical(self, old self)
+  claim every offset, kind in folds {
+    if result and kind is :sum {
+      @column(offset) == (old self).column(offset)
+        .with_item_at(into, (old self).word(from, offset) + (old self).word(into, offset))
+    }
+  }
 
   (source, target, size) = (@lane_start(from), @lane_start(into), folds.size)
   @words.edit_split(max(source, target), (edit low, edit high) => {
@@ -141,6 +149,7 @@ fn Region.swap_remove_lane(edit self, number: Size) {
 
 fn copy_in_parallel(edit target: [Int], source: [Int]) {
   require target.size == source.size
+  claim target == source
 
   target.parallel_chunks(
     piece_words,
