@@ -47,7 +47,7 @@ pub unique type Pool {
   // A block that's in here has only stale words at its offset in the region.
   nursery: Nursery = Nursery.new(),
   // What a new worker's lane starts as. It has each block's initial contents at the block's offset.
-  // It ends where the rest is all zeros, so most pools' is empty.
+  // Every word past its end is zero, so it's empty while all blocks start as zeros.
   template: List<Int> = [],
   // Each word's fold. A free word's is :discard, so what's left in it can't hold up a retirement.
   folds: List<Fold> = [],
@@ -188,6 +188,9 @@ pub fn Totals.total(self, block: Block, index: Int = 0) -> i128 {
 pub fn Pool.join(edit self) -> ignorable Worker {
   claim @rank_of(result) == old @members.size
   claim every offset, word in old @template { @region.word(old @members.size, offset) == word }
+  claim every offset in old @template.size..@region.lane_size {
+    @region.word(old @members.size, offset) == 0
+  }
 
   @nursery.move_out(edit @region)
   worker = Worker { id: @next_worker_id }
@@ -208,6 +211,8 @@ pub fn Pool.retire(edit self, worker: Worker, survivor: Worker) fails RetireErro
   tested claim if fails {
     every offset in 0..@folds.size { @column(offset) == (old self).column(offset) }
   }
+
+  claim if fails { identical(@members, old @members) } else { not @members.has(worker) }
 
   @nursery.move_out(edit @region)
   @retire_in_region(worker, survivor)

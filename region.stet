@@ -81,6 +81,7 @@ pub fn Region.add_lane(edit self, contents: [Int]) {
   require contents.size <= @lane_size
   claim @lane_count == old @lane_count + 1
   claim every offset, word in contents { @word(old @lane_count, offset) == word }
+  claim every offset in contents.size..@lane_size { @word(old @lane_count, offset) == 0 }
   claim every number in 0..old @lane_count {
     every offset in 0..@lane_size { @word(number, offset) == (old self).word(number, offset) }
   }
