@@ -37,6 +37,7 @@ Sizes count words, and a word is a 64-bit Int.
 | `mine[block.at(index)]`, `copy_in(edit mine, block)` | In `run`, finds one word of the worker's own copy, or all of it. |
 | `pool.copy_of(block, worker)` | Between runs, finds any worker's copy, to read or change. |
 | `pool.total(block, index)` | Adds up one word of all the copies, exactly, as an i128. |
+| `pool.totals()` | Adds up every word of every block at once, on several threads, for a report on the whole pool. Read the result with `.total(block, index)`, for blocks that existed at the call. It takes as much memory as one worker's copies, or two if a sum overflows a word. |
 | `pool.join()` | Adds a `Worker`, who sees every block's initial contents. |
 | `pool.retire(worker, survivor)` | Folds one worker's copies into another's. It fails with `:unknown_worker`, `:same_worker` or `:overflow`. |
 | `pool.workers()`, `pool.rank_of(worker)` | Lists the workers, or finds one's position in that list. A retirement can change a rank, so keep the `Worker`. |
@@ -51,29 +52,46 @@ Use a `Block` or a `Worker` only with the pool that it came from, since nothing 
 128 bytes   |  unit  |  unit  |  unit  | room to grow |    worker 1
 128 bytes
 ```
-The region is one list of words, and a copy is at `padding + rank * stride + offset` (region.stet). Each chunk has one bitmap for all of its units, and knows its largest gap (space/chunk.stet). Chunks are indexed by that gap, so a request searches only the bitmap of the fullest chunk that fits it (space/ranking.stet).
+The region is one list of words, and a copy is at `padding + rank * stride + offset` (region.stet). Each chunk has one bitmap for all of its units, and knows its largest gap (space/chunk.stet). A request searches only the bitmap of the fullest chunk that fits it. That chunk is found by a vector scan of the hints (space/shortlist.stet), or past 1,024 chunks, from heaps (space/ranking.stet).
 
-bench/main.stet gave these times, with four workers on four cores of an AMD EPYC:
+With six workers or more, a new block of zeros isn't written into every lane. Its copies wait in a nursery, which is a second, small region that's already zero, and each worker's thread moves its own into place at the next `run` (nursery.stet). So blocks that start as zeros are the cheapest.
+
+## Speed
+These times are from four cores of a shared Intel Xeon, where they vary by a third from run to run.
+
+bench/streams.stet is a streaming service with 16 workers and 10,000 streams, each with four blocks. In each round 1,000 streams close, as many open, and there are 160,000 events. Every tenth round reads all the totals, and replaces a worker. For 2,000 rounds:
+
+| | Time | Peak memory |
+|-|-:|-:|
+| With one call of `totals` for each report | 3.9 s | 67 MB |
+| With a call of `total` for each word | 5.0 s | 62 MB |
+
+About half of that time goes on the events, and 53 MB is the copies themselves, while there are 17 workers.
+
+bench/main.stet times each call, with four workers:
 
 | | 10,000 live blocks | 1,000,000 live blocks |
 |-|-:|-:|
-| Free a random block and allocate another | 150 ns | 350 ns |
-| Join and retire a worker | 0.16 ms | 20 ms |
+| Free a random block and allocate another | 125 ns | 420 ns |
+| Join and retire a worker | 0.12 ms | 7 ms |
 
-An update takes each worker 1.3 ns, against 12 ns if the copies are packed side by side. A call of `run` costs about 400 ns, so give it a batch of work.
+An update to a counter that's in the cache takes each worker 1.4 ns, against 2.5 ns if the copies are packed side by side. A call of `run` costs about 800 ns, so give it a batch of work.
 
 ## What's proved
 - Different workers' parts of the region never share a cache line of 64 or 128 bytes, however the region is aligned. That `run` lends each thread just its own part is only tested.
-- Retiring a worker keeps the total of every word that's marked `:sum`, and `total` returns that exact sum. That `allocate` marks the right words is only tested.
-- A retirement succeeds exactly when it names two different workers of the pool and every sum fits in a word. Otherwise it changes nothing.
-- A new worker starts with the pool's record of initial contents. That `allocate` keeps the record right is only tested.
+- A retirement first moves any blocks out of the nursery, and it's only tested that this keeps their values. From there on:
+  - It keeps the total of every word that's marked `:sum`. That `allocate` marks the right words is only tested.
+  - It succeeds exactly when it names two different workers of the pool and every sum fits in a word. Otherwise it changes nothing.
+- `pool.total` returns the exact sum of a word over all lanes. The nursery may have lanes with no worker, and it's only tested that those hold zeros.
+- A new worker starts with the pool's record of initial contents, and zeros past its end. That `allocate` keeps the record right is only tested.
 
 These cover calls that return. The package's own indexes and sums are checked at run time where they aren't proved.
 
 ## What's only tested
 - A request goes to the fullest chunk that fits, blocks never overlap, and the gap hints are exact. These are compared with a plain allocator, on random histories.
 - Each copy keeps its values as the pool grows and as blocks and workers come and go, each fold gives the right answer, and a refused allocation changes nothing (tests/model.tests).
-- No update is lost on real threads, with 20,000 blocks (test/threads.stet).
+- `totals` gives the same answers as `total`.
+- No update is lost on real threads, with 20,000 blocks (test/threads.stet), or under the streaming service's load (test/streams.sh).
 
 ## What's checked at run time
 An index outside a block panics in `at` and `total`, as does `copy_of` for a worker who has retired. Indexing `mine` in any other way can reach the same worker's other blocks, but never another worker's.
