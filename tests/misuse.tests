@@ -1,0 +1,64 @@
+// A caller's mistakes have to panic, since they'd otherwise reach another block's words.
+
+import perworker { Block, Pool }
+import sim
+import tasks
+
+// With 16 workers a new block of zeros is in the nursery, and with 2 it's in the region.
+fn worker_count() -> Size { each(2, 16) }
+
+// Returns a table of two words, which has a neighbor on each side.
+fn table_between_others(edit pool: Pool) -> Block {
+  _ = pool.allocate([0, 0])
+  block = pool.allocate([0, 0])
+  _ = pool.allocate([0, 0])
+  block
+}
+
+fn panics(call: concurrent fn() -> i128) -> Bool {
+  sim.allow_panics(1)
+  _ = tasks.isolated(f: call) catch e { return e.reason is :panic }
+  false
+}
+
+test "at panics for just the indexes that are outside the block" {
+  var pool = Pool.new(1)
+  block = table_between_others(edit pool)
+  for index in -1..=2 { expect panics(() => block.at(index)) == (index is -1 | 2) }
+}
+
+test "a pool's total panics for just the indexes that are outside the block" {
+  var pool = Pool.new(worker_count())
+  block = table_between_others(edit pool)
+  for index in -1..=2 {
+    expect panics(() => pool.total(block, index)) == (index is -1 | 2)
+  }
+}
+
+test "totals panic for just the indexes that are outside the block" {
+  var pool = Pool.new(worker_count())
+  block = table_between_others(edit pool)
+  totals = pool.totals()
+  for index in -1..=2 {
+    expect panics(() => totals.total(block, index)) == (index is -1 | 2)
+  }
+}
+
+test "a copy ends where its block does" {
+  var pool = Pool.new(worker_count())
+  block = table_between_others(edit pool)
+  worker = pool.workers()[1]
+  for index in -1..=2 {
+    expect panics(() => pool.copy_of(block, worker)[index]) == (index is -1 | 2)
+  }
+}
+
+test "copy_of panics for a retired worker, even once another has its rank" {
+  var pool = Pool.new(worker_count())
+  retired = pool.join()
+  pool.retire(retired, survivor: pool.workers()[0])
+  successor = pool.join()
+  block = table_between_others(edit pool)
+  expect panics(() => pool.copy_of(block, retired)[0])
+  expect not panics(() => pool.copy_of(block, successor)[0])
+}
