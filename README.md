@@ -37,7 +37,7 @@ Sizes count words, and a word is a 64-bit Int.
 | `mine[block.at(index)]`, `copy_in(edit mine, block)` | In `run`, finds one word of the worker's own copy, or all of it. |
 | `pool.copy_of(block, worker)` | Between runs, finds any worker's copy, to read or change. |
 | `pool.total(block, index)` | Adds up one word of all the copies, exactly, as an i128. |
-| `pool.totals()` | Adds up every word of every block at once, on several threads, for a report on the whole pool. Read the result with `.total(block, index)`, for blocks that existed at the call. It takes as much memory as one worker's copies, or two if a sum overflows a word. |
+| `pool.totals()` | Adds up every word of every block at once, on several threads, for a report on the whole pool. Read the result with `.total(block, index)`, which panics for a block that was allocated after the call. It takes as much memory as one worker's copies, or two if a sum overflows a word. |
 | `pool.join()` | Adds a `Worker`, who sees every block's initial contents. |
 | `pool.retire(worker, survivor)` | Folds one worker's copies into another's. It fails with `:unknown_worker`, `:same_worker` or `:overflow`. |
 | `pool.workers()`, `pool.rank_of(worker)` | Lists the workers, or finds one's position in that list. A retirement can change a rank, so keep the `Worker`. |

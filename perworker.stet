@@ -27,7 +27,12 @@ pub data Options {
 // The handle of an allocation, which finds every worker's copy of it. It can't be copied, and
 // `free` takes it, so a second free or a later use doesn't compile. Nothing ties it to one pool, so
 // use it only with the pool that it came from.
-pub unique type Block { offset: Size, pub readonly size: Size }
+pub unique type Block {
+  offset: Size,
+  pub readonly size: Size,
+  // How many blocks the pool had given out before this one.
+  serial: Size,
+}
   // No list is long enough to break this. It spares `mine[block.at()]` three of its four guards.
   where offset <= 1 << 55 and 1 <= size <= 1 << 55
 
@@ -41,6 +46,7 @@ pub unique type Pool {
   // A worker's position here is its rank, and the number of its lane in the region.
   members: Set<Worker>,
   next_worker_id: Size,
+  next_serial: Size = 0,
   max_chunks: Size?,
   space: Space,
   region: Region,
@@ -83,7 +89,7 @@ RetireError is Shown {
 pub data ChunkUsage { free_words: Size, largest_gap: Size }
 
 // Every block's totals, as they were when `Pool.totals` was called.
-pub type Totals { sums: Sums }
+pub type Totals { sums: Sums, next_serial: Size }
 
 pub fn Pool.new(worker_count: Size, options: Options = Options {}) -> Pool {
   Pool {
@@ -111,7 +117,8 @@ pub fn Pool.allocate(edit self, initial: [Int], on_retire: Fold = :sum) -> Block
 
   @initialize(offset, initial)
   @set_folds(offset, size, on_retire)
-  Block { offset, size }
+  @next_serial += 1
+  Block { offset, size, serial: @next_serial - 1 }
 }
 
 // Gives a block's words back. If a handle is just dropped, they stay reserved.
@@ -173,13 +180,13 @@ pub fn Pool.total(self, block: Block, index: Int = 0) -> i128 {
 // pool's blocks, that's faster than calling `total` for each word.
 pub fn Pool.totals(edit self) -> Totals {
   @nursery.move_out(edit @region)
-  Totals { sums: Sums.new(@region, @space.size()) }
+  Totals { sums: Sums.new(@region, @space.size()), next_serial: @next_serial }
 }
 
-// Returns what `Pool.total` would have when these were worked out. The block has to be older than
-// they are, and nothing checks that.
+// Returns what `Pool.total` would have when these were worked out. It panics if the block is newer
+// than they are, since its words may have been another block's then.
 pub fn Totals.total(self, block: Block, index: Int = 0) -> i128 {
-  require 0 <= index < block.size
+  require 0 <= index < block.size, block.serial < @next_serial
 
   @sums.at(block.at(index))
 }

@@ -62,3 +62,17 @@ test "copy_of panics for a retired worker, even once another has its rank" {
   expect panics(() => pool.copy_of(block, retired)[0])
   expect not panics(() => pool.copy_of(block, successor)[0])
 }
+
+test "totals panic for a block that's newer than they are, even in a freed one's place" {
+  var pool = Pool.new(worker_count())
+  freed = pool.allocate([0])
+  kept = pool.allocate([1])
+  pool.copy_of(freed, pool.workers()[0])[0] = 500
+  pool.free(freed)
+  totals = pool.totals()
+  newer = pool.allocate([0])
+  expect newer.at() == 0
+  expect panics(() => totals.total(newer))
+  expect totals.total(kept) == pool.workers().size
+  expect pool.totals().total(newer) == 0
+}
