@@ -12,11 +12,18 @@ pub type Space {
   pub readonly chunks: List<Chunk> = [],
   finder: Finder,
 }
+  claim every chunk in @chunks {
+    every word: Int {
+      if chunk.map.is_free(word) { word < @unit_words }
+    }
+  }
 
 // Both find the same chunk. A space changes to a Ranking when it outgrows a Shortlist.
 type Finder = few(Shortlist) | many(Ranking)
 
 pub fn Space.new(unit_words: UnitWords) -> Space {
+  claim result.unit_words == unit_words and result.chunks.is_empty()
+
   Space { unit_words, finder: :few(Shortlist.new()) }
 }
 
@@ -24,6 +31,11 @@ pub fn Space.new(unit_words: UnitWords) -> Space {
 pub fn Space.size(self) -> Size { @chunks.size * @unit_words }
 
 pub fn Space.add_chunk(edit self) {
+  claim @chunks.size == old @chunks.size + 1
+  claim every offset: Int {
+    @is_free(offset) == ((old self).is_free(offset) or (old self).end() <= offset < @end())
+  }
+
   is_outgrown = @chunks.size == shortlist.max_chunks or @unit_words > shortlist.max_unit_words
   if @finder is :few(_) and is_outgrown {
     @finder = :many(Ranking.new(@unit_words))
@@ -37,6 +49,15 @@ pub fn Space.add_chunk(edit self) {
 // Reserves `size` words in the fullest chunk that fits them, or returns none if no chunk does.
 pub fn Space.reserve(edit self, size: Size) -> Size? {
   require size >= 1
+  claim @chunks.size == old @chunks.size
+  claim if result is some(start) {
+    start + size <= @end() and every offset in start..start + size { (old self).is_free(offset) }
+  }
+
+  claim every offset: Int {
+    is_taken = result is some(start) and start <= offset < start + size
+    @is_free(offset) == ((old self).is_free(offset) and not is_taken)
+  }
 
   number = try match edit @finder {
     :few(list) => list.fullest_that_fits(size)
@@ -49,6 +70,12 @@ pub fn Space.reserve(edit self, size: Size) -> Size? {
 }
 
 pub fn Space.release(edit self, offset: Size, size: Size) {
+  require offset % @unit_words + size <= @unit_words
+  claim @chunks.size == old @chunks.size
+  claim every other: Int {
+    @is_free(other) == ((old self).is_free(other) or offset <= other < offset + size)
+  }
+
   number = offset / @unit_words
 
   // allow(slow-guard): it tests 64 words at a time, and stops a bad handle from spoiling the map.
@@ -62,4 +89,14 @@ inline fn Space.rank(edit self, number: Size) {
     :few(list) => list.update(number, free_words, gap)
     :many(heaps) => heaps.update(number, free_words, gap)
   }
+}
+
+// The definitions below are only for claims.
+
+pub spec fn Space.end(self) -> Int { @chunks.size * @unit_words }
+
+pub spec fn Space.is_free(self, offset: Int) -> Bool {
+  offset >= 0
+    and @chunks.get(offset / @unit_words) is some(chunk)
+    and chunk.map.is_free(offset % @unit_words)
 }
