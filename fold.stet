@@ -25,9 +25,7 @@ pub fn fold_words(folds: [Fold], edit survivor: [Int], retiring: [Int]) -> Bool 
   claim result or survivor == old survivor
   claim if result {
     every offset, fold in folds {
-      if fold is :sum {
-        survivor[offset] == (old survivor)[offset] + retiring[offset]
-      }
+      survivor[offset] == fold.folded((old survivor)[offset], retiring[offset])
     }
   }
 
@@ -79,9 +77,7 @@ pub inline fn overflow_sign(a: Int, b: Int) -> Int {
 fn fold_piece(folds: [Fold], edit survivor: [Int], retiring: [Int]) {
   require survivor.size == folds.size, retiring.size == folds.size
   claim every offset, fold in folds {
-    if fold is :sum {
-      survivor[offset] == (old survivor)[offset] + retiring[offset]
-    }
+    survivor[offset] == fold.folded((old survivor)[offset], retiring[offset])
   }
 
   for offset, fold in folds {
@@ -94,6 +90,17 @@ fn Fold.apply(self, survivor: Int, retiring: Int) -> Int {
     :sum => survivor + retiring
     :min => min(survivor, retiring)
     :max => max(survivor, retiring)
+    :bit_or => survivor | retiring
+    :discard => survivor
+  }
+}
+
+// What a survivor's word should become. This is only for claims.
+pub spec fn Fold.folded(self, survivor: Int, retiring: Int) -> Int {
+  match self {
+    :sum => survivor + retiring
+    :min => if retiring < survivor { retiring } else { survivor }
+    :max => if retiring > survivor { retiring } else { survivor }
     :bit_or => survivor | retiring
     :discard => survivor
   }

@@ -27,6 +27,11 @@ pub type Region { words: List<Int>, pub readonly lane_count: Size, pub readonly 
   claim @words.size == padding + @lane_count * (@lane_size + padding)
 
 pub fn Region.new(lane_count: Size, lane_size: Size) -> Region {
+  claim result.lane_count == lane_count and result.lane_size == lane_size
+  claim every number in 0..lane_count {
+    every offset in 0..lane_size { result.word(number, offset) == 0 }
+  }
+
   words = List.filled(padding + lane_count * (lane_size + padding), 0)
   Region { words, lane_count, lane_size }
 }
@@ -69,9 +74,21 @@ pub fn Region.prefetch(self, offset: Size, size: Size) {
 // Writes the same contents at one offset of every lane.
 pub fn Region.write_to_all(edit self, offset: Size, contents: [Int]) {
   require offset + contents.size <= @lane_size
+  claim every number in 0..@lane_count {
+    every at in 0..@lane_size {
+      @word(number, at) == (contents.get(at - offset) else (old self).word(number, at))
+    }
+  }
 
   @prefetch(offset, contents.size)
   for number in 0..@lane_count {
+    invariant every other in 0..@lane_count {
+      every at in 0..@lane_size {
+        was = (old self).word(other, at)
+        @word(other, at) == if other < number { contents.get(at - offset) else was } else { was }
+      }
+    }
+
     @lane(number)[offset..offset + contents.size].copy_from(contents)
   }
 }
@@ -102,6 +119,16 @@ pub fn Region.merge_lanes(edit self, from: Size, into: Size, folds: [Fold]) -> B
     if kind is :sum { @column(offset).sum() == (old self).column(offset).sum() }
   }
 
+  claim if result {
+    every number in 0..@lane_count {
+      source = if number == from { @lane_count } else { number }
+      every offset, kind in folds {
+        (kept, given) = ((old self).word(source, offset), (old self).word(from, offset))
+        @word(number, offset) == if source == into { kind.folded(kept, given) } else { kept }
+      }
+    }
+  }
+
   if not @fold_lane(from, into, folds) { return false }
   @swap_remove_lane(from)
   true
@@ -112,9 +139,9 @@ fn Region.fold_lane(edit self, from: Size, into: Size, folds: [Fold]) -> Bool {
   claim result == (old self).can_merge(from, into, folds)
   claim result or identical(self, old self)
   claim every offset, kind in folds {
-    if result and kind is :sum {
-      @column(offset) == (old self).column(offset)
-        .with_item_at(into, (old self).word(from, offset) + (old self).word(into, offset))
+    (kept, given) = ((old self).word(into, offset), (old self).word(from, offset))
+    if result {
+      @column(offset) == (old self).column(offset).with_item_at(into, kind.folded(kept, given))
     }
   }
 
@@ -161,6 +188,10 @@ fn copy_in_parallel(edit target: [Int], source: [Int]) {
 // Makes each lane longer. The words move in memory, but keep their offsets.
 pub fn Region.widen(edit self, lane_size: Size) {
   require lane_size >= @lane_size
+  claim @lane_size == lane_size
+  claim every number in 0..@lane_count {
+    every offset in 0..old @lane_size { @word(number, offset) == (old self).word(number, offset) }
+  }
 
   size = padding + @lane_count * (lane_size + padding)
   if @words.size < large_words <= size {
@@ -173,6 +204,13 @@ pub fn Region.widen(edit self, lane_size: Size) {
   // Going from the last lane to the first needs no second region, which would double the peak.
   @words.grow_to(size, 0)
   for number in reverse 0..@lane_count {
+    invariant every other in 0..@lane_count {
+      every offset in 0..@lane_size {
+        stride = padding + if other < number { @lane_size } else { lane_size }
+        @words.get(padding + other * stride + offset) == (old self).word(other, offset)
+      }
+    }
+
     start = padding + number * (lane_size + padding)
     @words.copy_items(padding + number * (@lane_size + padding), start, @lane_size)
     @words[start + @lane_size..start + lane_size + padding].fill(0)
