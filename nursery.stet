@@ -17,19 +17,51 @@ const min_parallel_words = 1 << 15
 type Slot { start: Size, size: Size }
 
 pub type Nursery {
-  // It may have more lanes than there are workers. Those, and every word from `used` on, are zero.
+  // It may have more lanes than there are workers.
   region: Region = Region.new(0, 0),
   slots_by_offset: Map<Size, Slot> = Map(),
   used: Size = 0,
 }
+  claim @used <= @region.lane_size
+  claim every _, slot in @slots_by_offset { slot.size >= 1 and slot.start + slot.size <= @used }
+  claim every first, a in @slots_by_offset {
+    every second, b in @slots_by_offset {
+      first == second or are_apart(a.start, a.size, b.start, b.size)
+    }
+  }
+  // A new block is given the words from `used` on, as they are.
+  claim every number in 0..@region.lane_count {
+    every position in @used..@region.lane_size { @region.word(number, position) == 0 }
+  }
 
 type Outcome<R: Owned, E: Owned> = returned(R) | failed(E)
 
-pub fn Nursery.new() -> Nursery { Nursery {} }
+pub fn Nursery.new() -> Nursery {
+  claim result.is_empty()
+
+  Nursery {}
+}
 
 // Gives the block at `offset` a copy of `size` zeros for each lane of `home`. It returns false if
 // the block is too large, and then the caller has to write them.
 pub fn Nursery.admit(edit self, edit home: Region, offset: Size, size: Size) -> Bool {
+  proved require @serves(home), size >= 1
+  claim @serves(home) and home.lane_count == old home.lane_count
+  claim home.lane_size == old home.lane_size
+  claim result or (identical(self, old self) and identical(home, old home))
+  claim if result { @size_at(offset) == size }
+  claim every other: Int {
+    other == offset or @size_at(other) is none or @size_at(other) == (old self).size_at(other)
+  }
+
+  claim if result {
+    every number in 0..home.lane_count {
+      every index in 0..size { @word(home, offset, number, index) == 0 }
+    }
+  }
+
+  claim every other: Int { other == offset or @keeps(home, old self, old home, other) }
+
   if not @has_room(home, size) {
     wanted = min(home.lane_size / 4, max_words)
     if size > wanted { return false }
@@ -46,6 +78,12 @@ pub fn Nursery.admit(edit self, edit home: Region, offset: Size, size: Size) -> 
 
 // Drops a block that has been freed, if it's here.
 pub fn Nursery.forget(edit self, offset: Size) {
+  claim @size_at(offset) is none
+  claim identical(@region, old @region) and @used == old @used
+  claim every other: Int {
+    other == offset or @slots_by_offset.get(other) == (old @slots_by_offset).get(other)
+  }
+
   if @used > 0 { @slots_by_offset.swap_remove(offset) }
 }
 
@@ -54,10 +92,21 @@ pub fn Nursery.find(self, offset: Size) -> Size? {
   if @used == 0 { none } else { @slots_by_offset.get(offset)?.start }
 }
 
-pub fn Nursery.lane(self, number: Size) -> edit [Int] { @region.lane(number) }
+// Returns one worker's copy of the block at `offset`, or none if that isn't here.
+pub fn Nursery.copy_of(self, offset: Size, number: Size) -> edit [Int]? {
+  if @used == 0 { return none }
+  slot = try @slots_by_offset.get(offset)
+  @region.lane(number)[slot.start..slot.start + slot.size]
+}
 
+// Adds up the workers' words at one position. The other lanes add nothing.
 pub fn Nursery.total(self, position: Size) -> i128 {
-  claim result == @column(position).sum()
+  claim 0 <= position < @region.lane_size
+  claim every count in 0..=@region.lane_count {
+    if every number in count..@region.lane_count { @is_zero(number) } {
+      result == range_list(0, count).sum(number => @region.word(number, position))
+    }
+  }
 
   @region.total(position)
 }
@@ -65,15 +114,14 @@ pub fn Nursery.total(self, position: Size) -> i128 {
 // Moves every block to its offset in `home`, which has to be done before that gains or loses a
 // lane.
 pub fn Nursery.move_out(edit self, edit home: Region) {
-  if @used * home.lane_count >= min_parallel_words {
-    _ = @move_out_and_run(edit home, (_, _) => {})
-  } else if @used > 0 {
-    for number in 0..home.lane_count {
-      if @copy_lane(number, edit home.lane(number)) { @wipe_lane(number) }
-    }
+  proved require @serves(home)
+  claim @is_empty()
+  claim home.lane_count == old home.lane_count and home.lane_size == old home.lane_size
+  claim every offset: Int { @keeps(home, old self, old home, offset) }
 
-    @clear()
-  }
+  if @used == 0 { return }
+  edits = @copy_lanes(edit home)
+  @clear(number => number < edits.size and edits[number])
 }
 
 // Does `move_out` and then `home.map_lanes(work)`, but in one visit to each lane.
@@ -82,6 +130,10 @@ pub fn Nursery.move_out_and_run<R: Owned, E>(
   edit home: Region,
   work: pure fn(Int, edit [Int]) -> R fails E,
 ) -> List<R> fails E {
+  proved require @serves(home)
+  claim @is_empty()
+  claim home.lane_count == old home.lane_count and home.lane_size == old home.lane_size
+
   if @used == 0 { return home.map_lanes(work) }
 
   // A failure is held back, since it would stop the loop with some lanes still to be copied.
@@ -91,11 +143,7 @@ pub fn Nursery.move_out_and_run<R: Owned, E>(
     (was_edited, outcome)
   })
 
-  for number, (was_edited, _) in visits {
-    if was_edited { @wipe_lane(number) }
-  }
-
-  @clear()
+  @clear(number => number < visits.size and visits[number].0)
   var results = List<R>()
   for (_, outcome) in take visits {
     match take outcome {
@@ -113,18 +161,65 @@ fn Nursery.has_room(self, home: Region, size: Size) -> Bool {
     and home.lane_count <= @region.lane_count
 }
 
+// Does `copy_lane` for each lane of `home`, and returns the results.
+fn Nursery.copy_lanes(self, edit home: Region) -> List<Bool> {
+  claim home.lane_count == old home.lane_count and home.lane_size == old home.lane_size
+  claim result.size == home.lane_count
+  claim every number, was_edited in result { was_edited or @is_zero(number) }
+  claim every number in 0..home.lane_count {
+    @has_copied(number, home.lane(number), (old home).lane(number), SpecMap())
+  }
+
+  if @used * home.lane_count >= min_parallel_words {
+    return home.map_lanes((number, edit lane) => @copy_lane(number, edit lane))
+  }
+
+  var edits = List<Bool>()
+  for number in 0..home.lane_count {
+    invariant edits.size == number
+    invariant every other, was_edited in edits { was_edited or @is_zero(other) }
+    invariant every other in number..home.lane_count { home.lane(other) == (old home).lane(other) }
+    invariant every other in 0..number {
+      @has_copied(other, home.lane(other), (old home).lane(other), SpecMap())
+    }
+
+    edits.push(@copy_lane(number, edit home.lane(number)))
+  }
+
+  edits
+}
+
 // Copies one worker's blocks to their offsets in its lane. It returns whether any word wasn't zero.
 simd fn Nursery.copy_lane(self, number: Size, edit lane: [Int]) -> Bool {
-  words = @lane(number)[..@used]
+  claim result or @is_zero(number)
+  claim @has_copied(number, lane, old lane, SpecMap())
+
+  words = @region.lane(number)[..@used]
   var bits = 0
-  for word in words { bits |= word }
+  for position, word in words {
+    invariant if bits == 0 {
+      every earlier in 0..position { words[earlier] == 0 }
+    }
+
+    bits |= word
+  }
+
+  prove every position, word in words { word == @region.word(number, position) }
 
   if bits == 0 {
-    for offset, slot in @slots_by_offset { write_zeros(edit lane[offset..offset + slot.size]) }
+    prove @is_zero(number)
+    for offset, slot in @slots_by_offset {
+      invariant @has_copied(number, lane, old lane, _rest)
+
+      write_zeros(edit lane[offset..offset + slot.size])
+    }
+
     return false
   }
 
   for offset, slot in @slots_by_offset {
+    invariant @has_copied(number, lane, old lane, _rest)
+
     lane[offset..offset + slot.size].copy_from(words[slot.start..slot.start + slot.size])
   }
 
@@ -134,6 +229,8 @@ simd fn Nursery.copy_lane(self, number: Size, edit lane: [Int]) -> Bool {
 // Stores that miss the cache wait for each other, but prefetches don't, so each line gets one
 // first.
 inline fn write_zeros(edit words: [Int]) {
+  claim every word in words { word == 0 }
+
   words.prefetch(words.size - 1)
   if words.size == 1 {
     words[0] = 0
@@ -153,14 +250,105 @@ inline fn write_zeros(edit words: [Int]) {
   }
 }
 
-fn Nursery.wipe_lane(edit self, number: Size) { @lane(number)[..@used].fill(0) }
+fn Nursery.wipe_lane(edit self, number: Size) {
+  claim @is_zero(number)
+  claim @region.lane_count == old @region.lane_count and @region.lane_size == old @region.lane_size
+  claim every other in 0..@region.lane_count {
+    every position in 0..@region.lane_size {
+      other == number or @region.word(other, position) == (old @region).word(other, position)
+    }
+  }
 
-fn Nursery.clear(edit self) {
+  @region.lane(number)[..@used].fill(0)
+}
+
+// Forgets every block, and wipes the lanes that were edited.
+fn Nursery.clear(edit self, was_edited: fn(Size) -> Bool) {
+  proved require every number in 0..@region.lane_count { was_edited(number) or @is_zero(number) }
+  claim @is_empty()
+
+  for number in 0..@region.lane_count {
+    invariant every other in 0..@region.lane_count {
+      @is_zero(other) or (number <= other and was_edited(other))
+    }
+
+    if was_edited(number) { @wipe_lane(number) }
+  }
+
   @slots_by_offset.clear()
   @used = 0
 }
 
 // The definitions below are only for claims.
+
+pub spec fn are_apart(first: Int, first_size: Int, second: Int, second_size: Int) -> Bool {
+  first + first_size <= second or second + second_size <= first
+}
+
+pub spec fn Nursery.is_empty(self) -> Bool { @used == 0 and @slots_by_offset.is_empty() }
+
+// The size of the block at `offset`, if it's here.
+pub spec fn Nursery.size_at(self, offset: Int) -> Int? { @slots_by_offset.get(offset)?.size }
+
+// Whether there's a lane for each of `home`'s, and any others hold only zeros.
+pub spec fn Nursery.serves(self, home: Region) -> Bool {
+  (@used == 0 or home.lane_count <= @region.lane_count)
+    and every number in home.lane_count..@region.lane_count { @is_zero(number) }
+}
+
+spec fn Nursery.is_zero(self, number: Int) -> Bool {
+  every position in 0..@region.lane_size { @region.word(number, position) == 0 }
+}
+
+// Whether the `size` words at `offset` are exactly one of the blocks here, or touch none of them.
+pub spec fn Nursery.is_whole(self, offset: Int, size: Int) -> Bool {
+  every other, slot in @slots_by_offset {
+    if other == offset { slot.size == size } else { are_apart(offset, size, other, slot.size) }
+  }
+}
+
+spec fn Nursery.own_word(self, offset: Int, number: Int, index: Int) -> Int? {
+  slot = @slots_by_offset.get(offset) else return none
+  @region.word(number, slot.start + index)
+}
+
+// Whether `lane` has one worker's copy of each block, apart from those in `rest`, and otherwise is
+// as it `was`.
+spec fn Nursery.has_copied(
+  self,
+  number: Int,
+  lane: [Int],
+  was: [Int],
+  rest: SpecMap<Size, Slot>,
+) -> Bool {
+  lane.size == was.size and every offset in 0..lane.size {
+    every size in 0..=lane.size - offset {
+      if @is_whole(offset, size) and not rest.has(offset) {
+        every index in 0..size {
+          lane[offset + index] == (@own_word(offset, number, index) else was[offset + index])
+        }
+      }
+    }
+  }
+}
+
+// A word of one lane's copy of the block at `offset`, whether that's here or in `home`.
+pub spec fn Nursery.word(self, home: Region, offset: Int, number: Int, index: Int) -> Int {
+  @own_word(offset, number, index) else home.word(number, offset + index)
+}
+
+// Whether each copy of the block at `offset` has the words that it had.
+pub spec fn Nursery.keeps(self, home: Region, was: Nursery, was_home: Region, offset: Int) -> Bool {
+  every size: Int {
+    if was.is_whole(offset, size) and 0 <= offset and offset + size <= was_home.lane_size {
+      every number in 0..was_home.lane_count {
+        every index in 0..size {
+          @word(home, offset, number, index) == was.word(was_home, offset, number, index)
+        }
+      }
+    }
+  }
+}
 
 // Where the nursery keeps the word at any offset, if it's part of a block that's here.
 pub spec fn Nursery.position_of(self, offset: Int) -> Int? {

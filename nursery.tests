@@ -24,7 +24,7 @@ test "it leaves the same words as writing them at once" (seed: u32, lanes: u8) {
     (number, index, word) = (rng.below(lane_count), rng.below(size), rng.between(-9, 9))
     plain.lane(number)[offset + index] = word
     if nursery.find(offset) is some(start) {
-      nursery.lane(number)[start + index] = word
+      (try nursery.copy_of(offset, number))[index] = word
       expect nursery.total(start + index) == plain.total(offset + index)
     } else {
       home.lane(number)[offset + index] = word
@@ -43,7 +43,7 @@ test "blocks are moved out when there are too many of them" {
   var home = Region.new(4, 8 * max_blocks), nursery = Nursery.new()
   home.write_to_all(0, List.filled(max_blocks, 7))
   for offset in 0..max_blocks { expect nursery.admit(edit home, offset, 1) }
-  nursery.lane(3)[0] = 5
+  (try nursery.copy_of(0, 3))[0] = 5
   expect nursery.admit(edit home, max_blocks, 1)
   expect nursery.find(0) is none and home.total(0) == 5 and home.total(max_blocks - 1) == 0
   expect nursery.find(max_blocks) == 0 and nursery.total(0) == 0

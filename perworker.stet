@@ -61,6 +61,7 @@ pub unique type Pool {
 }
   claim @members.size == @region.lane_count
   claim every worker in @members { worker.id < @next_worker_id }
+  claim @nursery.serves(@region)
 
 pub type AllocateError = empty | too_large | full
 
@@ -133,10 +134,7 @@ pub fn Pool.free(edit self, take block: Block) {
 // retired.
 pub fn Pool.copy_of(self, block: Block, worker: Worker) -> edit [Int] {
   rank = @rank_of(worker) else panic("the worker isn't in the pool")
-  if @nursery.find(block.offset) is some(start) {
-    return @nursery.lane(rank)[start..start + block.size]
-  }
-
+  if edit @nursery.copy_of(block.offset, rank) is some(words) { return words[..block.size] }
   copy_in(edit @region.lane(rank), block)
 }
 
@@ -167,7 +165,7 @@ pub fn copy_in(mine: [Int], block: Block) -> edit [Int] {
 // Returns the exact sum of all the workers' copies of a counter, or of one word of a table.
 pub fn Pool.total(self, block: Block, index: Int = 0) -> i128 {
   require 0 <= index < block.size
-  claim result == @copies_of_word(block, index).sum()
+  claim result == @sum_of_copies(block, index)
 
   if @nursery.find(block.offset) is some(start) { return @nursery.total(start + index) }
 
@@ -227,6 +225,7 @@ pub fn Pool.retire(edit self, worker: Worker, survivor: Worker) fails RetireErro
 
 // Retires a worker, once every copy is in the region.
 fn Pool.retire_in_region(edit self, worker: Worker, survivor: Worker) fails RetireError {
+  proved require @nursery.is_empty()
   claim every offset, kind in old @folds {
     if kind is :sum {
       @region.column(offset).sum() == (old @region).column(offset).sum()
@@ -258,6 +257,8 @@ pub fn Pool.usage(self) -> List<ChunkUsage> {
 
 // Gives a new block its contents, for every worker and for those who join later.
 inline fn Pool.initialize(edit self, offset: Size, initial: [Int]) {
+  proved require initial.size >= 1
+
   is_zero = initial.all(word => word == 0)
   can_wait = is_zero and @region.lane_count >= min_nursery_workers
   if not (can_wait and @nursery.admit(edit @region, offset, initial.size)) {
@@ -300,10 +301,13 @@ spec fn Pool.can_fold(self, worker: Worker, survivor: Worker) -> Bool {
   worker != survivor and @region.can_merge(from, into, @folds)
 }
 
-// Each worker's copy of one word of a block.
-spec fn Pool.copies_of_word(self, block: Block, index: Int) -> [Int] {
-  start = @nursery.find(block.offset) else return @region.column(block.offset + index)
-  @nursery.column(start + index)
+// One word of one worker's copy of a block, wherever that's kept.
+spec fn Pool.word(self, block: Block, rank: Int, index: Int) -> Int {
+  @nursery.word(@region, block.offset, rank, index)
+}
+
+spec fn Pool.sum_of_copies(self, block: Block, index: Int) -> Int {
+  range_list(0, @members.size).sum(rank => @word(block, rank, index))
 }
 
 // Each worker's word at an offset, wherever it's kept.
