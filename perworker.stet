@@ -6,7 +6,7 @@
 pub module
 
 import ./fold
-import ./nursery { Nursery }
+import ./nursery { Nursery, are_apart }
 import ./region { Region }
 import ./space/space { Space }
 import ./totals { Sums }
@@ -58,10 +58,45 @@ pub unique type Pool {
   // Each word's fold. A free word's is :discard, so what's left in it can't hold up a retirement.
   folds: List<Fold> = [],
   freed_since_widening: i128 = 0,
+  // What each live block was allocated with, by its offset.
+  requests: ProofOnly<SpecMap<Size, Request>> = proof_only(SpecMap()),
+  // Whether `free` has been given a block that isn't this pool's. It may have released part of one
+  // that is, so from then on nothing is claimed of any block.
+  is_misused: ProofOnly<Bool> = proof_only(false),
 }
   claim @members.size == @region.lane_count
   claim every worker in @members { worker.id < @next_worker_id }
   claim @nursery.serves(@region)
+  claim @folds.size == @space.end() and @folds.size <= @region.lane_size
+  claim @region.lane_size % @space.unit_words == 0
+  claim if @max_chunks is some(most) { @space.chunks.size <= most }
+  // No two blocks overlap.
+  claim @is_misused or every first, a in @requests {
+    every second, b in @requests {
+      first == second or are_apart(first, a.initial.size, second, b.initial.size)
+    }
+  }
+  // Each block's words are reserved, and have its fold and its initial contents on record.
+  claim @is_misused or every start, request in @requests {
+    request.initial.size >= 1
+      and start + request.initial.size <= @folds.size
+      and every offset in start..start + request.initial.size {
+        not @space.is_free(offset)
+          and @folds[offset] == request.fold
+          and (@template.get(offset) else 0) == request.initial[offset - start]
+      }
+  }
+  // Only live blocks are folded, or are in the nursery.
+  claim @is_misused or every offset, kind in @folds {
+    kind is :discard
+      or any start, request in @requests { start <= offset < start + request.initial.size }
+  }
+  claim @is_misused or every offset: Size {
+    if @nursery.size_at(offset) is some(size) { @requests.get(offset)?.initial.size == size }
+  }
+  claim every method except [free, copy_of] { @is_misused == old @is_misused }
+
+spec data Request { initial: List<Int>, fold: Fold }
 
 pub type AllocateError = empty | too_large | full
 
@@ -93,6 +128,9 @@ pub data ChunkUsage { free_words: Size, largest_gap: Size }
 pub type Totals { sums: Sums, next_serial: Size }
 
 pub fn Pool.new(worker_count: Size, options: Options = Options {}) -> Pool {
+  claim result.members.size == worker_count
+  claim result.requests.is_empty() and not result.is_misused
+
   Pool {
     members: Set.of(List.filled_by(worker_count, id => Worker { id })),
     next_worker_id: worker_count,
@@ -107,26 +145,50 @@ pub fn Pool.new(worker_count: Size, options: Options = Options {}) -> Pool {
 // `on_retire` says how a retiring worker's copy is folded into its survivor's.
 pub fn Pool.allocate(edit self, initial: [Int], on_retire: Fold = :sum) -> Block
     fails AllocateError {
+  claim if succeeds and not @is_misused {
+    @has(result)
+      and not (old @requests).has(result.offset)
+      and @requests
+        == (old @requests).with_entry(result.offset, Request { initial, fold: on_retire })
+      and every rank in 0..@members.size { @words(result, rank) == initial }
+  }
+
+  claim if fails { identical(self, old self) }
+  claim identical(@members, old @members)
+  claim every other: Block {
+    if (old self).has(other) { @keeps(old self, other) }
+  }
+
   size = initial.size
   if size == 0 { fail :empty }
   if size > @space.unit_words { fail :too_large }
 
-  offset = @space.reserve(size) else {
+  offset = @reserve(size) else {
     @add_chunk()
-    @space.reserve(size) else panic("an empty chunk fits any block up to a unit")
+    @reserve(size) else panic("an empty chunk fits any block up to a unit")
   }
 
-  @initialize(offset, initial)
-  @set_folds(offset, size, on_retire)
+  @initialize(offset, initial, on_retire)
   @next_serial += 1
   Block { offset, size, serial: @next_serial - 1 }
 }
 
 // Gives a block's words back. If a handle is just dropped, they stay reserved.
 pub fn Pool.free(edit self, take block: Block) {
+  claim @is_misused == not (old self).has(block)
+  claim @requests == (old @requests).without(block.offset)
+  claim identical(@members, old @members)
+  claim every other: Block {
+    if (old self).has(block) and (old self).has(other) and other.offset != block.offset {
+      @keeps(old self, other)
+    }
+  }
+
+  @is_misused = proof_only(not @has(block))
+  @requests = proof_only(@requests.without(block.offset))
   @space.release(block.offset, block.size)
   @nursery.forget(block.offset)
-  @set_folds(block.offset, block.size, :discard)
+  set_folds(edit @folds, block.offset, block.size, :discard)
   @freed_since_widening += block.size
 }
 
@@ -255,29 +317,78 @@ pub fn Pool.usage(self) -> List<ChunkUsage> {
   })
 }
 
-// Gives a new block its contents, for every worker and for those who join later.
-inline fn Pool.initialize(edit self, offset: Size, initial: [Int]) {
-  proved require initial.size >= 1
+// Reserves words for a new block in one of the chunks, or returns none if none has room.
+inline fn Pool.reserve(edit self, size: Size) -> Size? {
+  proved require size >= 1
+  claim if result is some(offset) and not @is_misused {
+    every start, request in @requests { are_apart(offset, size, start, request.initial.size) }
+  }
 
+  offset = try @space.reserve(size)
+
+  // Two ranges that overlap both have the later one's first word.
+  prove @is_misused or every start, _ in @requests {
+    max(offset, start) >= offset + size or (old @space).is_free(max(offset, start))
+  }
+
+  offset
+}
+
+// Gives a new block its fold and its contents, for every worker and for those who join later.
+inline fn Pool.initialize(edit self, offset: Size, initial: [Int], on_retire: Fold) {
+  proved require initial.size >= 1, offset + initial.size <= @folds.size
+  proved require every other in offset..offset + initial.size { not @space.is_free(other) }
+  proved require @is_misused or every start, request in @requests {
+    are_apart(offset, initial.size, start, request.initial.size)
+  }
+
+  claim @requests == (old @requests).with_entry(offset, Request { initial, fold: on_retire })
+  claim @is_misused or every rank in 0..@members.size {
+    every index, word in initial { @nursery.word(@region, offset, rank, index) == word }
+  }
+
+  claim every other: Block {
+    if (old self).has(other) { @keeps(old self, other) }
+  }
+
+  proof blocks_are_whole(self)
   is_zero = initial.all(word => word == 0)
   can_wait = is_zero and @region.lane_count >= min_nursery_workers
   if not (can_wait and @nursery.admit(edit @region, offset, initial.size)) {
     @region.write_to_all(offset, initial)
   }
 
-  if is_zero and offset >= @template.size { return }
-  @template.grow_to(offset + initial.size, 0)
-  @template[offset..offset + initial.size].copy_from(initial)
+  if not is_zero or offset < @template.size { set_template(edit @template, offset, initial) }
+  set_folds(edit @folds, offset, initial.size, on_retire)
+  @requests = proof_only(@requests.with_entry(offset, Request { initial, fold: on_retire }))
+}
+
+inline fn set_template(edit template: List<Int>, offset: Size, initial: [Int]) {
+  claim every at: Size {
+    (template.get(at) else 0) == (initial.get(at - offset) else (old template).get(at) else 0)
+  }
+
+  template.grow_to(offset + initial.size, 0)
+  template[offset..offset + initial.size].copy_from(initial)
 }
 
 // Most blocks are counters, for which a call of `fill` would cost far more than the write.
-inline fn Pool.set_folds(edit self, offset: Size, size: Size, kind: Fold) {
-  @folds.prefetch(offset)
-  @folds.prefetch(offset + size - 1)
-  if size == 1 { @folds[offset] = kind } else { @folds[offset..offset + size].fill(kind) }
+inline fn set_folds(edit folds: [Fold], offset: Size, size: Size, kind: Fold) {
+  claim every at, now in folds {
+    now == if offset <= at < offset + size { kind } else { (old folds)[at] }
+  }
+
+  folds.prefetch(offset)
+  folds.prefetch(offset + size - 1)
+  if size == 1 { folds[offset] = kind } else { folds[offset..offset + size].fill(kind) }
 }
 
 fn Pool.add_chunk(edit self) fails AllocateError {
+  claim if fails { identical(self, old self) }
+  claim every block: Block {
+    if (old self).has(block) { @keeps(old self, block) }
+  }
+
   chunks = @space.chunks.size
   if chunks == @max_chunks { fail :full }
 
@@ -310,8 +421,34 @@ spec fn Pool.sum_of_copies(self, block: Block, index: Int) -> Int {
   range_list(0, @members.size).sum(rank => @word(block, rank, index))
 }
 
+// Whether this is one of the pool's live blocks.
+spec fn Pool.has(self, block: Block) -> Bool {
+  not @is_misused and @requests.get(block.offset)?.initial.size == block.size
+}
+
+spec fn Pool.words(self, block: Block, rank: Int) -> [Int] {
+  range_list(0, block.size).map(index => @word(block, rank, index))
+}
+
+// Whether each worker that the pool had still has the same words in its copy of a block.
+spec fn Pool.keeps(self, was: Pool, block: Block) -> Bool {
+  every rank in 0..was.members.size {
+    every index in 0..block.size { @word(block, rank, index) == was.word(block, rank, index) }
+  }
+}
+
 // Each worker's word at an offset, wherever it's kept.
 spec fn Pool.column(self, offset: Int) -> [Int] {
   position = @nursery.position_of(offset) else return @region.column(offset)
   @nursery.column(position).first_items(@region.lane_count)
+}
+
+// The nursery has all of a live block or none of it.
+proof fn blocks_are_whole(pool: Pool) {
+  claim every block: Block {
+    if pool.has(block) {
+      pool.nursery.is_whole(block.offset, block.size)
+        and block.offset + block.size <= pool.folds.size
+    }
+  }
 }
