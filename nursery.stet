@@ -349,14 +349,3 @@ pub spec fn Nursery.keeps(self, home: Region, was: Nursery, was_home: Region, of
     }
   }
 }
-
-// Where the nursery keeps the word at any offset, if it's part of a block that's here.
-pub spec fn Nursery.position_of(self, offset: Int) -> Int? {
-  for first, slot in @slots_by_offset {
-    if first <= offset < first + slot.size { return slot.start + offset - first }
-  }
-
-  none
-}
-
-pub spec fn Nursery.column(self, position: Int) -> [Int] { @region.column(position) }

@@ -239,7 +239,7 @@ pub fn Pool.total(self, block: Block, index: Int = 0) -> i128 {
 // Works out the total of every word of every block, on several threads. For a report on most of a
 // pool's blocks, that's faster than calling `total` for each word.
 pub fn Pool.totals(edit self) -> Totals {
-  @nursery.move_out(edit @region)
+  @move_out()
   Totals { sums: Sums.new(@region, @space.size()), next_serial: @next_serial }
 }
 
@@ -259,7 +259,7 @@ pub fn Pool.join(edit self) -> ignorable Worker {
     @region.word(old @members.size, offset) == 0
   }
 
-  @nursery.move_out(edit @region)
+  @move_out()
   worker = Worker { id: @next_worker_id }
   @next_worker_id += 1
   @region.add_lane(@template)
@@ -270,38 +270,59 @@ pub fn Pool.join(edit self) -> ignorable Worker {
 // Folds a worker's copy of each block into the survivor's, and removes the worker. The worker with
 // the highest rank takes over its rank. If this fails, nothing has changed.
 pub fn Pool.retire(edit self, worker: Worker, survivor: Worker) fails RetireError {
+  spec was = old self
+  spec from = was.rank_of(worker) else -1
+  spec into = was.rank_of(survivor) else -1
+
   // Every counter keeps its total.
-  tested claim every offset, kind in old @folds {
-    if kind is :sum { @column(offset).sum() == (old self).column(offset).sum() }
-  }
-
-  tested claim if fails {
-    every offset in 0..@folds.size { @column(offset) == (old self).column(offset) }
-  }
-
-  claim if fails { identical(@members, old @members) } else { not @members.has(worker) }
-
-  @nursery.move_out(edit @region)
-  @retire_in_region(worker, survivor)
-}
-
-// Retires a worker, once every copy is in the region.
-fn Pool.retire_in_region(edit self, worker: Worker, survivor: Worker) fails RetireError {
-  proved require @nursery.is_empty()
-  claim every offset, kind in old @folds {
-    if kind is :sum {
-      @region.column(offset).sum() == (old @region).column(offset).sum()
+  claim every block: Block {
+    if was.has(block) and was.request_for(block).fold is :sum {
+      every index in 0..block.size {
+        @sum_of_copies(block, index) == was.sum_of_copies(block, index)
+      }
     }
   }
 
-  claim if fails { identical(self, old self) } else { not @members.has(worker) }
-  claim succeeds == (old self).can_fold(worker, survivor)
+  // The survivor gets each block's fold of the two copies, and the others keep theirs.
+  claim if succeeds {
+    @workers() == was.workers().swap_removed(from) and every block: Block {
+      if was.has(block) { @has_folded(was, block, from, into) }
+    }
+  }
 
-  from = @rank_of(worker) else fail :unknown_worker
-  into = @rank_of(survivor) else fail :unknown_worker
-  if from == into { fail :same_worker }
-  if not @region.merge_lanes(from, into, @folds) { fail :overflow }
+  // It's refused only for these reasons.
+  claim (fails :unknown_worker) == (from < 0 or into < 0)
+  claim (fails :same_worker) == (from >= 0 and worker == survivor)
+  claim if not was.is_misused {
+    succeeds == (from >= 0 and into >= 0 and worker != survivor and was.sums_fit(from, into))
+  }
+
+  // A refusal changes nothing, though after an overflow a copy may have left the nursery.
+  claim if fails { fails :overflow or identical(self, was) }
+  claim if fails {
+    every block: Block {
+      if was.has(block) { @keeps(was, block) }
+    }
+  }
+
+  claim if fails { identical(@members, was.members) }
+  claim identical(self, Pool { ..was, members: @members, region: @region, nursery: @nursery })
+
+  leaving = @rank_of(worker) else fail :unknown_worker
+  staying = @rank_of(survivor) else fail :unknown_worker
+  if leaving == staying { fail :same_worker }
+  @move_out()
+  if not @region.merge_lanes(leaving, staying, @folds) { fail :overflow }
   @members.swap_remove(worker)
+
+  prove every block: Block {
+    if was.has(block) {
+      every index in 0..block.size {
+        @folds.get(block.offset + index) == was.request_for(block).fold
+          and @sum_of_copies(block, index) == @region.column(block.offset + index).sum()
+      }
+    }
+  }
 }
 
 // Returns the workers, in order of rank.
@@ -315,6 +336,30 @@ pub fn Pool.usage(self) -> List<ChunkUsage> {
   @space.chunks.map(chunk => {
     ChunkUsage { free_words: chunk.free_words, largest_gap: chunk.largest_gap }
   })
+}
+
+// Puts every copy in the region.
+fn Pool.move_out(edit self) {
+  claim @nursery.is_empty()
+  claim identical(self, Pool { ..old self, region: @region, nursery: @nursery })
+  claim @is_misused or every start, request in @requests {
+    every rank in 0..@members.size {
+      every index in 0..request.initial.size {
+        @region.word(rank, start + index) == (old self).word_at(start, rank, index)
+      }
+    }
+  }
+
+  claim every block: Block {
+    if (old self).has(block) {
+      every index in 0..block.size {
+        @region.column(block.offset + index).sum() == (old self).sum_of_copies(block, index)
+      }
+    }
+  }
+
+  proof blocks_are_whole(self)
+  @nursery.move_out(edit @region)
 }
 
 // Reserves words for a new block in one of the chunks, or returns none if none has room.
@@ -405,11 +450,36 @@ fn Pool.add_chunk(edit self) fails AllocateError {
   @folds.grow_to(@space.size(), :discard)
 }
 
-// Whether these are two of the pool's workers, and each sum of their words fits in one.
-spec fn Pool.can_fold(self, worker: Worker, survivor: Worker) -> Bool {
-  from = @members.position(worker) else return false
-  into = @members.position(survivor) else return false
-  worker != survivor and @region.can_merge(from, into, @folds)
+// The definitions below are only for claims.
+
+// Whether each sum of two workers' copies fits in a word.
+spec fn Pool.sums_fit(self, from: Int, into: Int) -> Bool {
+  every start, request in @requests {
+    request.fold is not :sum or every index in 0..request.initial.size {
+      sum = @word_at(start, from, index) + @word_at(start, into, index)
+      Int.min_value() <= sum <= Int.max_value()
+    }
+  }
+}
+
+// Whether a block's copies are what they should be once rank `from` has retired into rank `into`.
+spec fn Pool.has_folded(self, was: Pool, block: Block, from: Int, into: Int) -> Bool {
+  every rank in 0..@members.size {
+    earlier_rank = if rank == from { was.members.size - 1 } else { rank }
+    every index in 0..block.size {
+      (kept, given) = (was.word(block, earlier_rank, index), was.word(block, from, index))
+      @word(block, rank, index)
+        == if earlier_rank == into { was.request_for(block).fold.folded(kept, given) } else { kept }
+    }
+  }
+}
+
+spec fn Pool.request_for(self, block: Block) -> Request {
+  @requests.get(block.offset) else Request { initial: [], fold: :discard }
+}
+
+spec fn Pool.word_at(self, offset: Int, rank: Int, index: Int) -> Int {
+  @nursery.word(@region, offset, rank, index)
 }
 
 // One word of one worker's copy of a block, wherever that's kept.
@@ -437,18 +507,8 @@ spec fn Pool.keeps(self, was: Pool, block: Block) -> Bool {
   }
 }
 
-// Each worker's word at an offset, wherever it's kept.
-spec fn Pool.column(self, offset: Int) -> [Int] {
-  position = @nursery.position_of(offset) else return @region.column(offset)
-  @nursery.column(position).first_items(@region.lane_count)
-}
-
 // The nursery has all of a live block or none of it.
 proof fn blocks_are_whole(pool: Pool) {
-  claim every block: Block {
-    if pool.has(block) {
-      pool.nursery.is_whole(block.offset, block.size)
-        and block.offset + block.size <= pool.folds.size
-    }
-  }
+  claim pool.is_misused
+    or every start, request in pool.requests { pool.nursery.is_whole(start, request.initial.size) }
 }

@@ -172,6 +172,26 @@ test "a retirement that would overflow a word is refused, and folds nothing" {
   expect pool.copies(small) == [[2]]
 }
 
+test "in the nursery, a block's own words decide whether a sum fits, and not the stale ones" {
+  var pool = Pool.new(16)
+  pool.free(pool.allocate([Int.max_value()]))
+  counter = pool.allocate([0])
+  workers = pool.workers()
+  pool.copy_of(counter, workers[0])[0] = Int.max_value()
+  pool.copy_of(counter, workers[1])[0] = 1
+  expect pool.retire(workers[0], workers[0]) fails :same_worker
+  expect pool.nursery.find(counter.offset) is not none
+
+  if each(false, true) {
+    copies = pool.copies(counter)
+    expect pool.retire(workers[0], workers[1]) fails :overflow
+    expect pool.copies(counter) == copies and pool.workers() == workers
+  }
+
+  pool.retire(workers[0], workers[2])
+  expect pool.total(counter) == i128(Int.max_value()) + 1
+}
+
 test "a retired worker isn't mistaken for the one that replaces it" {
   var pool = Pool.new(0)
   counter = pool.allocate([0])
