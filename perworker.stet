@@ -239,6 +239,22 @@ pub fn Pool.total(self, block: Block, index: Int = 0) -> i128 {
 // Works out the total of every word of every block, on several threads. For a report on most of a
 // pool's blocks, that's faster than calling `total` for each word.
 pub fn Pool.totals(edit self) -> Totals {
+  spec was = old self
+
+  claim every block: Block {
+    if was.has(block) {
+      every index in 0..block.size {
+        result.sums.get(block.offset + index) == was.sum_of_copies(block, index)
+      }
+    }
+  }
+
+  claim result.next_serial == @next_serial
+  claim identical(self, Pool { ..was, region: @region, nursery: @nursery })
+  claim every block: Block {
+    if was.has(block) { @keeps(was, block) }
+  }
+
   @move_out()
   Totals { sums: Sums.new(@region, @space.size()), next_serial: @next_serial }
 }
@@ -247,16 +263,27 @@ pub fn Pool.totals(edit self) -> Totals {
 // than they are, since its words may have been another block's then.
 pub fn Totals.total(self, block: Block, index: Int = 0) -> i128 {
   require 0 <= index < block.size, block.serial < @next_serial
+  claim @sums.get(block.offset + index) == result
 
   @sums.at(block.at(index))
 }
 
 // Adds a worker, whose copy of each block has that block's initial contents.
 pub fn Pool.join(edit self) -> ignorable Worker {
-  claim @rank_of(result) == old @members.size
-  claim every offset, word in old @template { @region.word(old @members.size, offset) == word }
-  claim every offset in old @template.size..@region.lane_size {
-    @region.word(old @members.size, offset) == 0
+  spec was = old self
+
+  claim @workers() == was.workers() + [result] and @rank_of(result) == was.members.size
+  claim result.id == was.next_worker_id
+  claim identical(@requests, was.requests)
+  claim every block: Block {
+    if was.has(block) {
+      @words(block, was.members.size) == was.request_for(block).initial
+    }
+  }
+
+  // The other workers keep their values.
+  claim every block: Block {
+    if was.has(block) { @keeps(was, block) }
   }
 
   @move_out()
