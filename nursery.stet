@@ -125,7 +125,7 @@ pub fn Nursery.move_out(edit self, edit home: Region) {
 }
 
 // Does `move_out` and then `home.map_lanes(work)`, but in one visit to each lane.
-pub fn Nursery.move_out_and_run<R: Owned, E>(
+pub inline fn Nursery.move_out_and_run<R: Owned, E>(
   edit self,
   edit home: Region,
   work: pure fn(Int, edit [Int]) -> R fails E,
@@ -144,6 +144,18 @@ pub fn Nursery.move_out_and_run<R: Owned, E>(
   })
 
   @clear(number => number < visits.size and visits[number].0)
+  results_of(visits)
+}
+
+// Returns what each visit's work did, or fails as the first that failed.
+fn results_of<R: Owned, E: Owned>(take visits: List<(Bool, Outcome<R, E>)>) -> List<R> fails E {
+  claim succeeds == every visit in visits { visit.1 is :returned(_) }
+  claim if succeeds {
+    result.size == visits.size and every number, visit in visits {
+      visit.1 is :returned(value) and identical(value, result[number])
+    }
+  }
+
   var results = List<R>()
   for (_, outcome) in take visits {
     match take outcome {
@@ -166,9 +178,7 @@ fn Nursery.copy_lanes(self, edit home: Region) -> List<Bool> {
   claim home.lane_count == old home.lane_count and home.lane_size == old home.lane_size
   claim result.size == home.lane_count
   claim every number, was_edited in result { was_edited or @is_zero(number) }
-  claim every number in 0..home.lane_count {
-    @has_copied(number, home.lane(number), (old home).lane(number), SpecMap())
-  }
+  claim every number in 0..home.lane_count { @fills(old home, number, home.lane(number)) }
 
   if @used * home.lane_count >= min_parallel_words {
     return home.map_lanes((number, edit lane) => @copy_lane(number, edit lane))
@@ -179,9 +189,7 @@ fn Nursery.copy_lanes(self, edit home: Region) -> List<Bool> {
     invariant edits.size == number
     invariant every other, was_edited in edits { was_edited or @is_zero(other) }
     invariant every other in number..home.lane_count { home.lane(other) == (old home).lane(other) }
-    invariant every other in 0..number {
-      @has_copied(other, home.lane(other), (old home).lane(other), SpecMap())
-    }
+    invariant every other in 0..number { @fills(old home, other, home.lane(other)) }
 
     edits.push(@copy_lane(number, edit home.lane(number)))
   }
@@ -310,6 +318,11 @@ pub spec fn Nursery.is_whole(self, offset: Int, size: Int) -> Bool {
 spec fn Nursery.own_word(self, offset: Int, number: Int, index: Int) -> Int? {
   slot = @slots_by_offset.get(offset) else return none
   @region.word(number, slot.start + index)
+}
+
+// Whether `lane` is what moving every block out would make of one of `home`'s lanes.
+pub spec fn Nursery.fills(self, home: Region, number: Size, lane: [Int]) -> Bool {
+  number < home.lane_count and @has_copied(number, lane, home.lane(number), SpecMap())
 }
 
 // Whether `lane` has one worker's copy of each block, apart from those in `rest`, and otherwise is

@@ -5,6 +5,8 @@
 
 pub module
 
+part laws
+
 import ./fold
 import ./nursery { Nursery, are_apart }
 import ./region { Region }
@@ -209,6 +211,9 @@ pub fn Pool.run<R: Owned, E>(
   edit self,
   work: pure fn(Int, edit [Int]) -> R fails E,
 ) -> ignorable List<R> fails E {
+  claim @nursery.is_empty()
+  claim identical(self, Pool { ..old self, region: @region, nursery: @nursery })
+
   @nursery.move_out_and_run(edit @region, work)
 }
 

@@ -220,7 +220,7 @@ pub fn Region.widen(edit self, lane_size: Size) {
 }
 
 // Lends every lane to `work` at once, on several threads, and returns the results in order.
-pub fn Region.map_lanes<R: Owned, E>(
+pub inline fn Region.map_lanes<R: Owned, E>(
   edit self,
   work: pure fn(Int, edit [Int]) -> R fails E,
 ) -> List<R> fails E {

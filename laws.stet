@@ -1,0 +1,66 @@
+// Claims about the words that `copy_of` and `run` lend to a caller. Those two can't state them, so
+// each is on a function that makes such a call. Nothing calls these.
+
+part of perworker
+
+// `copy_of` shows the worker's own copy, and so do the other claims when they speak of one.
+pub proof fn copy_of_shows_own_copy(pool: Pool, block: Block, worker: Worker, rank: Size) {
+  require pool.has(block), pool.rank_of(worker) == rank
+  claim pool.copy_of(block, worker) == pool.words(block, rank)
+}
+
+// A write through `copy_of` changes that worker's copy of that block, and no other copy.
+fn write_copy(edit pool: Pool, block: Block, worker: Worker, contents: [Int]) {
+  spec was = old pool
+
+  claim if was.has(block) and was.rank_of(worker) is some(rank) {
+    pool.words(block, rank) == contents
+  }
+
+  claim every other: Block {
+    if was.has(block) and was.has(other) {
+      every rank in 0..was.members.size {
+        (other.offset == block.offset and was.rank_of(worker) == rank)
+          or every index in 0..other.size {
+            pool.word(other, rank, index) == was.word(other, rank, index)
+          }
+      }
+    }
+  }
+
+  pool.copy_of(block, worker).copy_from(contents)
+}
+
+// In `run`, each worker finds its own copy of every block, at the block's offset.
+fn read_in_run(edit pool: Pool) -> List<List<Int>> {
+  spec was = old pool
+
+  claim result.size == was.members.size
+  claim every block: Block {
+    if was.has(block) {
+      every rank, mine in result {
+        every index in 0..block.size {
+          mine.get(block.offset + index) == was.word(block, rank, index)
+        }
+      }
+    }
+  }
+
+  proof blocks_are_whole(pool)
+  lent = pool.run((_, edit mine) => mine.list())
+  prove every rank, lane in lent { was.nursery.fills(was.region, rank, lane) }
+  lent
+}
+
+// What a worker writes over the whole of `mine` ends up as its own lane of the region.
+fn write_in_run(edit pool: Pool, contents: [List<Int>]) {
+  claim every rank in 0..pool.members.size {
+    every offset in 0..pool.region.lane_size {
+      contents.get(rank)?.get(offset) == pool.region.word(rank, offset)
+    }
+  }
+
+  claim every rank in 0..pool.members.size { contents.get(rank)?.size == pool.region.lane_size }
+
+  pool.run((rank, edit mine) => mine.copy_from(contents[rank]))
+}
