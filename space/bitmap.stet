@@ -8,6 +8,7 @@ const all_ones = u64.max_value()
 pub type Bitmap { used: List<u64> }
 
 pub fn Bitmap.new(unit_words: Size) -> Bitmap {
+  claim result.size() == (unit_words / 64 + 1) * 64
   claim every word: Int { result.is_free(word) == (0 <= word < unit_words) }
 
   var used = List.filled(unit_words / 64 + 1, u64(0))
@@ -17,14 +18,33 @@ pub fn Bitmap.new(unit_words: Size) -> Bitmap {
 
 // Returns a bit for each gap that starts in an item of the map.
 pub fn Bitmap.gap_starts(self, index: Size) -> u64 {
+  claim every k in 0..64 { has_bit(result, k) == (@gap_at(index * 64 + k) > 0) }
+
   previous = if index == 0 { all_ones } else { @used[index - 1] }
   ~@used[index] & ((@used[index] <<% 1) | (previous >> 63))
 }
 
 // Returns the size of the largest of some of an item's gaps, or 0 if there are none.
 pub fn Bitmap.largest_gap_at(self, index: Size, starts: u64) -> Size {
+  claim every k in 0..64 {
+    if has_bit(starts, k) { @run_from(index * 64 + k) <= result }
+  }
+
+  claim result == 0 or any k in 0..64 { has_bit(starts, k) and @run_from(index * 64 + k) == result }
+
   var most = 0, rest = starts
   while rest != 0 {
+    invariant every k in 0..64 {
+      if has_bit(rest, k) { has_bit(starts, k) }
+    }
+
+    invariant every k in 0..64 {
+      if has_bit(starts, k) { has_bit(rest, k) or @run_from(index * 64 + k) <= most }
+    }
+
+    invariant most == 0
+      or any k in 0..64 { has_bit(starts, k) and @run_from(index * 64 + k) == most }
+
     start = index * 64 + rest.trailing_zeros()
     most = max(most, @next_used(start) - start)
     rest &= rest - 1
@@ -35,8 +55,9 @@ pub fn Bitmap.largest_gap_at(self, index: Size, starts: u64) -> Size {
 
 // Returns the first used word from `from` on, or the end of the unit.
 pub fn Bitmap.next_used(self, from: Size) -> Size {
-  claim from <= result and not @is_free(result)
+  claim from <= result < @size() and not @is_free(result)
   claim every word in from..result { @is_free(word) }
+  claim result == from + @run_from(from)
 
   var index = from / 64, bits = @used[index] & (all_ones <<% (from % 64))
   while bits == 0 {
@@ -55,8 +76,17 @@ pub fn Bitmap.next_used(self, from: Size) -> Size {
 
 // Returns where the free words that come just before `end` begin, or `end` if there are none.
 pub fn Bitmap.gap_start(self, end: Size) -> Size {
+  claim result <= end and not @is_free(result - 1)
+  claim every word in result..end { @is_free(word) }
+
   var index = end / 64, bits = @used[index] & ~(all_ones <<% (end % 64))
   while bits == 0 and index > 0 {
+    invariant 0 <= index <= end / 64 and end / 64 < @used.size
+    invariant every word in index * 64 + 64..end { @is_free(word) }
+    invariant every k in 0..64 {
+      has_bit(bits, k) == (index * 64 + k < end and has_bit(@used[index], k))
+    }
+
     index -= 1
     bits = @used[index]
   }
@@ -81,6 +111,7 @@ pub fn Bitmap.is_used(self, start: Size, end: Size) -> Bool {
 
 pub fn Bitmap.flip(edit self, start: Size, end: Size) {
   proved require start < end
+  claim @size() == (old self).size()
   claim every word: Int {
     @is_free(word) == ((old self).is_free(word) != (start <= word < end))
   }
@@ -111,4 +142,101 @@ fn range_mask(index: Size, start: Size, end: Size) -> u64 {
 
 pub spec fn Bitmap.is_free(self, word: Int) -> Bool {
   0 <= word < 64 * @used.size and not has_bit(@used[word / 64], word % 64)
+}
+
+// The number of words that the map has bits for.
+pub spec fn Bitmap.size(self) -> Int { 64 * @used.size }
+
+// How many words in a row are free, from this one on.
+pub spec fn Bitmap.run_from(self, start: Int) -> Int {
+  opaque
+
+  decreases max(@size() - start, 0)
+  claim result >= 0 and not @is_free(start + result)
+  claim every word in start..start + result { @is_free(word) }
+
+  if @is_free(start) { 1 + @run_from(start + 1) } else { 0 }
+}
+
+// The size of the gap that starts at a word, or 0 if none does.
+pub spec fn Bitmap.gap_at(self, start: Int) -> Int {
+  if @is_free(start - 1) { 0 } else { @run_from(start) }
+}
+
+// The size of the largest gap that starts in `from..to`.
+pub spec fn Bitmap.largest_gap_in(self, from: Int, to: Int) -> Int {
+  opaque
+
+  decreases max(to - from, 0)
+  claim result >= 0
+  claim every start in from..to { @gap_at(start) <= result }
+  claim result == 0 or any start in from..to { @gap_at(start) == result }
+
+  if to <= from { 0 } else { max(@largest_gap_in(from, to - 1), @gap_at(to - 1)) }
+}
+
+// How many of the words before `end` are free.
+pub spec fn Bitmap.free_before(self, end: Int) -> Int {
+  decreases max(end, 0)
+  claim result >= 0
+
+  if end <= 0 { 0 } else { @free_before(end - 1) + Int(@is_free(end - 1)) }
+}
+
+// Whether this map is as it `was`, but with the words in `start..end` flipped.
+pub spec fn Bitmap.is_flipped(self, was: Bitmap, start: Int, end: Int) -> Bool {
+  @size() == was.size() and every word in 0..@size() {
+    @is_free(word) == (was.is_free(word) != (start <= word < end))
+  }
+}
+
+// Taking words from the start of a gap moves that gap's start, and changes no other.
+pub proof fn taking_shortens_one_gap(was: Bitmap, now: Bitmap, start: Int, end: Int) {
+  require start < end <= start + was.gap_at(start), now.is_flipped(was, start, end)
+  claim was.gap_at(end) == 0
+  claim every word in 0..=was.size() {
+    now.gap_at(word)
+      == if word == start {
+        0
+      } else if word == end {
+        start + was.gap_at(start) - end
+      } else {
+        was.gap_at(word)
+      }
+  }
+}
+
+// Freeing words joins them to the gaps on both sides, which run from `first` to `last`.
+pub proof fn freeing_joins_gaps(was: Bitmap, now: Bitmap, first: Int, start: Int, end: Int) {
+  require 0 <= first <= start < end < was.size(), now.is_flipped(was, start, end)
+  require not was.is_free(first - 1),
+    every word in first..end { was.is_free(word) == (word < start) }
+  claim was.gap_at(first) == start - first and was.gap_at(end) == was.run_from(end)
+  claim every word in 0..=was.size() {
+    now.gap_at(word)
+      == if word == first {
+        end + was.run_from(end) - first
+      } else if word == end {
+        0
+      } else {
+        was.gap_at(word)
+      }
+  }
+}
+
+pub proof fn taking_lowers_the_count(was: Bitmap, now: Bitmap, start: Int, end: Int, upto: Int) {
+  require 0 <= start <= end, 0 <= upto <= was.size(), now.is_flipped(was, start, end)
+  require every word in start..end { was.is_free(word) }
+  claim now.free_before(upto) == was.free_before(upto) - (min(end, upto) - min(start, upto))
+}
+
+// A run has no more words than are free.
+pub proof fn runs_are_counted(map: Bitmap, start: Int, upto: Int) {
+  require 0 <= start, 0 <= upto
+  claim map.free_before(upto) >= min(start + map.run_from(start), upto) - start
+}
+
+pub proof fn one_run_is_the_count(map: Bitmap, size: Int, upto: Int) {
+  require 0 <= size, 0 <= upto, every word in 0..upto { map.is_free(word) == (word < size) }
+  claim map.free_before(upto) == min(size, upto)
 }
