@@ -20,6 +20,7 @@ pub type Chunk {
 
 pub fn Chunk.new(unit_words: Size) -> Chunk {
   claim every word: Int { result.map.is_free(word) == (0 <= word < unit_words) }
+  claim result.map.gap_at(0) == unit_words
 
   var item_gaps = List<Size>.filled(unit_words.ceil_div(64), 0)
   item_gaps[0] = unit_words

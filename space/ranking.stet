@@ -4,6 +4,8 @@
 // on top. A search only reads the tops of groups that fit, so it takes no longer when there are
 // thousands of chunks that are nearly full or too fragmented.
 
+import ./hint { Hint, is_fullest_that_fits }
+
 type Entry { free_words: Size, chunk: Size }
 
 // Where a chunk's entry is. A full chunk has a gap of 0, and no entry.
@@ -17,6 +19,9 @@ pub type Ranking {
 }
 
 pub fn Ranking.new(unit_words: Size) -> Ranking {
+  claim result.is_valid()
+  claim every chunk: Size { result.hint(chunk).gap == 0 }
+
   Ranking {
     heaps_by_gap: List.filled(unit_words + 1, List<Entry>()),
     gaps_in_use: List.filled(unit_words / 64 + 1, u64(0)),
@@ -26,17 +31,33 @@ pub fn Ranking.new(unit_words: Size) -> Ranking {
 // Returns the chunk with the fewest free words, of those that have a gap of at least `size`. A tie
 // goes to the lowest number.
 pub fn Ranking.fullest_that_fits(self, size: Size) -> Size? {
+  proved require @is_valid(), size >= 1
+  claim is_fullest_that_fits(result, size, chunk => @hint(chunk))
+
   var best: Entry? = none, mask = u64.max_value() <<% (size % 64)
   for index in size / 64..@gaps_in_use.size {
+    invariant @is_best_so_far(best, size, index * 64)
+    invariant every k in 0..64 { has_bit(mask, k) == (index * 64 + k >= size) }
+
     var bits = @gaps_in_use[index] & mask
     mask = u64.max_value()
+    spec var next = max(index * 64, size)
     while bits != 0 {
+      invariant size <= next and index * 64 <= next <= index * 64 + 64
+      invariant @is_best_so_far(best, size, next)
+      invariant every k in 0..64 {
+        has_bit(bits, k) == (index * 64 + k >= next and has_bit(@gaps_in_use[index], k))
+      }
+
       gap = index * 64 + bits.trailing_zeros()
       bits &= bits - 1
+      prove @is_best_so_far(best, size, gap)
+      spec next = gap + 1
 
       // A chunk has at least as many free words as its gap, so no later group has a fuller one.
       if best is some(entry) and entry.free_words < gap { return entry.chunk }
       top = @heaps_by_gap[gap][0]
+      proof top_is_fullest(@heaps_by_gap[gap])
       if not (best is some(entry) and entry.outranks(top)) { best = top }
     }
   }
@@ -47,6 +68,9 @@ pub fn Ranking.fullest_that_fits(self, size: Size) -> Size? {
 // Records a chunk's hints, whether it's new or has changed.
 pub fn Ranking.update(edit self, chunk: Size, free_words: Size, gap: Size) {
   require gap <= free_words
+  proved require @is_valid()
+  claim @is_valid() and @hint(chunk) == Hint.new(free_words, gap)
+  claim every other: Size { other == chunk or @hint(other) == (old self).hint(other) }
 
   if chunk >= @places_by_chunk.size { @places_by_chunk.grow_to(chunk + 1, Place {}) }
   place = @places_by_chunk[chunk]
@@ -55,7 +79,7 @@ pub fn Ranking.update(edit self, chunk: Size, free_words: Size, gap: Size) {
     if place.gap > 0 { @remove(chunk) }
     if gap > 0 { @insert(gap, entry) }
   } else if gap > 0 {
-    @sift(place, entry)
+    @reorder(place, entry)
   }
 }
 
@@ -63,14 +87,36 @@ fn Entry.outranks(self, other: Entry) -> Bool {
   (@free_words, @chunk) < (other.free_words, other.chunk)
 }
 
+fn Ranking.reorder(edit self, place: Place, entry: Entry) {
+  proved require @is_valid(), @places_by_chunk.get(entry.chunk) == place
+  proved require 1 <= place.gap <= entry.free_words
+  claim @is_valid() and @hint(entry.chunk) == Hint.new(entry.free_words, place.gap)
+  claim every other: Size {
+    other == entry.chunk or @hint(other) == (old self).hint(other)
+  }
+
+  sift(edit @heaps_by_gap[place.gap], edit @places_by_chunk, place, entry)
+}
+
 fn Ranking.insert(edit self, gap: Size, entry: Entry) {
+  proved require @is_valid(), @places_by_chunk.get(entry.chunk)?.gap == 0
+  proved require 1 <= gap <= entry.free_words
+  claim @is_valid() and @hint(entry.chunk) == Hint.new(entry.free_words, gap)
+  claim every other: Size {
+    other == entry.chunk or @hint(other) == (old self).hint(other)
+  }
+
   position = @heaps_by_gap[gap].size
   @heaps_by_gap[gap].push(entry)
   @gaps_in_use[gap / 64] |= u64(1) << (gap % 64)
-  @sift(Place { gap, position }, entry)
+  sift(edit @heaps_by_gap[gap], edit @places_by_chunk, Place { gap, position }, entry)
 }
 
 fn Ranking.remove(edit self, chunk: Size) {
+  proved require @is_valid(), @places_by_chunk.get(chunk) is some(now) and now.gap > 0
+  claim @is_valid() and @places_by_chunk.get(chunk)?.gap == 0
+  claim every other: Size { other == chunk or @hint(other) == (old self).hint(other) }
+
   place = replace(edit @places_by_chunk[chunk], Place {})
   last = @heaps_by_gap[place.gap].pop() else panic("a chunk with a gap is in that gap's heap")
   remaining = @heaps_by_gap[place.gap].size
@@ -78,21 +124,30 @@ fn Ranking.remove(edit self, chunk: Size) {
     @gaps_in_use[place.gap / 64] &= ~(u64(1) << (place.gap % 64))
   }
 
-  if place.position < remaining { @sift(place, last) }
+  if place.position < remaining {
+    sift(edit @heaps_by_gap[place.gap], edit @places_by_chunk, place, last)
+  }
 }
 
 // Overwrites the entry at `place`, and moves the new one up or down its heap to where it belongs.
-fn Ranking.sift(edit self, place: Place, entry: Entry) {
-  edit heap = @heaps_by_gap[place.gap]
+fn sift(edit heap: [Entry], edit places: [Place], place: Place, entry: Entry) {
+  proved require has_hole(heap, places, place, entry.chunk)
+  claim is_heap(heap, places, place.gap)
+  claim places[entry.chunk].gap == place.gap and heap.get(places[entry.chunk].position) == entry
+  claim keeps_others(heap, places, old heap, old places, place.gap, entry.chunk)
+
   var position = place.position
   while next_position(heap, position, entry) is some(next) {
+    invariant has_hole(heap, places, Place { ..place, position }, entry.chunk)
+    invariant keeps_others(heap, places, old heap, old places, place.gap, entry.chunk)
+
     heap[position] = heap[next]
-    @places_by_chunk[heap[position].chunk].position = position
+    places[heap[position].chunk].position = position
     position = next
   }
 
   heap[position] = entry
-  @places_by_chunk[entry.chunk] = Place { ..place, position }
+  places[entry.chunk] = Place { ..place, position }
 }
 
 // Returns the parent or child that `entry` would be out of order with if it stood at `position`.
@@ -103,4 +158,105 @@ fn next_position(heap: [Entry], position: Size, entry: Entry) -> Size? {
   var child = 2 * position + 1
   if child + 1 < heap.size { child += Int(heap[child + 1].outranks(heap[child])) }
   if child < heap.size and heap[child].outranks(entry) { child } else { none }
+}
+
+// The definitions below are only for claims.
+
+pub spec fn Ranking.hint(self, chunk: Size) -> Hint {
+  place = @places_by_chunk.get(chunk) else Place {}
+  Hint.new(@heaps_by_gap.get(place.gap)?.get(place.position)?.free_words else 0, place.gap)
+}
+
+pub spec fn Ranking.is_valid(self) -> Bool {
+  1 <= @heaps_by_gap.size <= 64 * @gaps_in_use.size
+    and @heaps_by_gap[0].is_empty()
+    and (every place in @places_by_chunk { place.gap < @heaps_by_gap.size })
+    and (every gap in 1..@heaps_by_gap.size { is_heap(@heaps_by_gap[gap], @places_by_chunk, gap) })
+    and (every chunk, place in @places_by_chunk {
+      place.gap == 0 or @hint(chunk).free_words >= place.gap
+    })
+    and every gap, heap in @heaps_by_gap {
+      has_bit(@gaps_in_use[gap / 64], gap % 64) == (heap.size > 0)
+    }
+}
+
+spec fn is_in_order(first: Entry, second: Entry) -> Bool {
+  first.free_words < second.free_words
+    or (first.free_words == second.free_words and first.chunk <= second.chunk)
+}
+
+// Whether a heap is in order, and has just the chunks whose places say so.
+spec fn is_heap(heap: [Entry], places: [Place], gap: Size) -> Bool {
+  (every position, entry in heap {
+    places.get(entry.chunk) is some(place) and place.gap == gap and place.position == position
+  })
+    and (every chunk, place in places {
+      place.gap != gap or heap.get(place.position)?.chunk == chunk
+    })
+    and every child in 1..heap.size { is_in_order(heap[(child - 1) / 2], heap[child]) }
+}
+
+// Whether it would be a heap, but that `moving` has no entry, and the one at `hole` doesn't count.
+spec fn has_hole(heap: [Entry], places: [Place], hole: Place, moving: Size) -> Bool {
+  hole.position < heap.size
+    and moving < places.size
+    and (every position, entry in heap {
+      position == hole.position
+        or (entry.chunk != moving
+          and places.get(entry.chunk) is some(place)
+          and place.gap == hole.gap
+          and place.position == position)
+    })
+    and (every chunk, place in places {
+      chunk == moving
+        or place.gap != hole.gap
+        or (place.position != hole.position and heap.get(place.position)?.chunk == chunk)
+    })
+    and every child in 1..heap.size {
+      parent = (child - 1) / 2
+      if parent == hole.position {
+        parent == 0 or is_in_order(heap[(parent - 1) / 2], heap[child])
+      } else {
+        child == hole.position or is_in_order(heap[parent], heap[child])
+      }
+    }
+}
+
+// Whether every chunk but `moving` is in the same heap as it was, with the same entry.
+spec fn keeps_others(
+  heap: [Entry],
+  places: [Place],
+  was_heap: [Entry],
+  was_places: [Place],
+  gap: Size,
+  moving: Size,
+) -> Bool {
+  places.size == was_places.size and every chunk, place in places {
+    was = was_places[chunk]
+    chunk == moving
+      or if was.gap != gap {
+        place == was
+      } else {
+        place.gap == gap and heap.get(place.position) == was_heap.get(was.position)
+      }
+  }
+}
+
+// Whether `best` is the fullest of the chunks whose gaps are in `size..end`.
+spec fn Ranking.is_best_so_far(self, best: Entry?, size: Size, end: Int) -> Bool {
+  (best is none
+      or (best is some(entry)
+        and @hint(entry.chunk).gap >= size
+        and @hint(entry.chunk).free_words == entry.free_words))
+    and every chunk, place in @places_by_chunk {
+      not (size <= place.gap < end)
+        or (best is some(entry)
+          and (entry.free_words < @hint(chunk).free_words
+            or (entry.free_words == @hint(chunk).free_words and entry.chunk <= chunk)))
+    }
+}
+
+proof fn top_is_fullest(heap: [Entry]) {
+  require every child in 1..heap.size { is_in_order(heap[(child - 1) / 2], heap[child]) }
+  claim every position in 0..heap.size { is_in_order(heap[0], heap[position]) }
 }

@@ -2,6 +2,7 @@
 // the offsets from n * unit_words up to the next chunk's.
 
 import ./chunk { Chunk }
+import ./hint { Hint, is_fullest_that_fits }
 import ./ranking { Ranking }
 import ./shortlist { Shortlist }
 
@@ -17,6 +18,8 @@ pub type Space {
       if chunk.map.is_free(word) { word < @unit_words }
     }
   }
+  claim @finder.is_valid()
+  claim every number: Size { @finder.hint(number) == @hint(number) }
 
 // Both find the same chunk. A space changes to a Ranking when it outgrows a Shortlist.
 type Finder = few(Shortlist) | many(Ranking)
@@ -32,23 +35,38 @@ pub fn Space.size(self) -> Size { @chunks.size * @unit_words }
 
 pub fn Space.add_chunk(edit self) {
   claim @chunks.size == old @chunks.size + 1
+  claim every number in 0..old @chunks.size { identical(@chunks[number], (old @chunks)[number]) }
+  claim @chunks[old @chunks.size].map.gap_at(0) == @unit_words
   claim every offset: Int {
     @is_free(offset) == ((old self).is_free(offset) or (old self).end() <= offset < @end())
   }
 
   is_outgrown = @chunks.size == shortlist.max_chunks or @unit_words > shortlist.max_unit_words
   if @finder is :few(_) and is_outgrown {
-    @finder = :many(Ranking.new(@unit_words))
-    for number in 0..@chunks.size { @rank(number) }
+    var finder = Finder.many(Ranking.new(@unit_words))
+    for number, chunk in @chunks {
+      invariant finder.is_valid()
+      invariant every other: Size {
+        finder.hint(other) == if other < number { @hint(other) } else { Hint.new(0, 0) }
+      }
+
+      finder.update(number, chunk)
+    }
+
+    @finder = finder
   }
 
-  @chunks.push(Chunk.new(@unit_words))
-  @rank(@chunks.size - 1)
+  chunk = Chunk.new(@unit_words)
+  @finder.update(@chunks.size, chunk)
+  @chunks.push(chunk)
 }
 
 // Reserves `size` words in the fullest chunk that fits them, or returns none if no chunk does.
 pub fn Space.reserve(edit self, size: Size) -> Size? {
   require size >= 1
+  claim (result is none) == (old self).is_full_for(size)
+  claim if result is some(offset) { (old self).is_place_for(size, offset) }
+  claim result is not none or identical(@chunks, old @chunks)
   claim @chunks.size == old @chunks.size
   claim if result is some(start) {
     start + size <= @end() and every offset in start..start + size { (old self).is_free(offset) }
@@ -59,13 +77,9 @@ pub fn Space.reserve(edit self, size: Size) -> Size? {
     @is_free(offset) == ((old self).is_free(offset) and not is_taken)
   }
 
-  number = try match edit @finder {
-    :few(list) => list.fullest_that_fits(size)
-    :many(heaps) => heaps.fullest_that_fits(size)
-  }
-
+  number = try @finder.fullest_that_fits(size)
   start = @chunks[number].reserve(size)
-  @rank(number)
+  @finder.update(number, @chunks[number])
   number * @unit_words + start
 }
 
@@ -80,14 +94,28 @@ pub fn Space.release(edit self, offset: Size, size: Size) {
 
   // allow(slow-guard): it tests 64 words at a time, and stops a bad handle from spoiling the map.
   @chunks[number].release(offset % @unit_words, size)
-  @rank(number)
+  @finder.update(number, @chunks[number])
 }
 
-inline fn Space.rank(edit self, number: Size) {
-  (free_words, gap) = (@chunks[number].free_words, @chunks[number].largest_gap)
-  match edit @finder {
-    :few(list) => list.update(number, free_words, gap)
-    :many(heaps) => heaps.update(number, free_words, gap)
+inline fn Finder.fullest_that_fits(edit self, size: Size) -> Size? {
+  proved require @is_valid(), size >= 1
+  claim is_fullest_that_fits(result, size, number => @hint(number))
+  claim @is_valid() and every number: Size { @hint(number) == (old self).hint(number) }
+
+  match edit self {
+    :few(list) => list.fullest_that_fits(size)
+    :many(heaps) => heaps.fullest_that_fits(size)
+  }
+}
+
+inline fn Finder.update(edit self, number: Size, chunk: Chunk) {
+  proved require @is_valid()
+  claim @is_valid() and @hint(number) == Hint.new(chunk.free_words, chunk.largest_gap)
+  claim every other: Size { other == number or @hint(other) == (old self).hint(other) }
+
+  match edit self {
+    :few(list) => list.update(number, chunk.free_words, chunk.largest_gap)
+    :many(heaps) => heaps.update(number, chunk.free_words, chunk.largest_gap)
   }
 }
 
@@ -99,4 +127,38 @@ pub spec fn Space.is_free(self, offset: Int) -> Bool {
   offset >= 0
     and @chunks.get(offset / @unit_words) is some(chunk)
     and chunk.map.is_free(offset % @unit_words)
+}
+
+// Whether no chunk has a gap of `size` words.
+pub spec fn Space.is_full_for(self, size: Size) -> Bool {
+  every chunk in @chunks { chunk.largest_gap < size }
+}
+
+// Whether `offset` is the start of the first gap that holds `size` words, in the fullest chunk that
+// has one.
+pub spec fn Space.is_place_for(self, size: Size, offset: Size) -> Bool {
+  (number, start) = (offset / @unit_words, offset % @unit_words)
+  @chunks.get(number) is some(chunk)
+    and is_fullest_that_fits(Size(number), size, other => @hint(other))
+    and chunk.map.gap_at(start) >= size
+    and every earlier in 0..start { chunk.map.gap_at(earlier) < size }
+}
+
+spec fn Space.hint(self, number: Size) -> Hint {
+  chunk = @chunks.get(number) else return Hint.new(0, 0)
+  Hint.new(chunk.free_words, chunk.largest_gap)
+}
+
+spec fn Finder.hint(self, number: Size) -> Hint {
+  match self {
+    :few(list) => list.hint(number)
+    :many(heaps) => heaps.hint(number)
+  }
+}
+
+spec fn Finder.is_valid(self) -> Bool {
+  match self {
+    :few(_) => true
+    :many(heaps) => heaps.is_valid()
+  }
 }
