@@ -97,6 +97,7 @@ pub unique type Pool {
     if @nursery.size_at(offset) is some(size) { @requests.get(offset)?.initial.size == size }
   }
   claim every method except [free, copy_of] { @is_misused == old @is_misused }
+  claim every method except [copy_of] { @next_serial >= old @next_serial }
 
 spec data Request { initial: List<Int>, fold: Fold }
 
@@ -131,6 +132,8 @@ pub type Totals { sums: Sums, next_serial: Size }
 
 pub fn Pool.new(worker_count: Size, options: Options = Options {}) -> Pool {
   claim result.members.size == worker_count
+  claim result.space.unit_words == options.unit_words and result.max_chunks == options.max_chunks
+  claim result.space.chunks.is_empty()
   claim result.requests.is_empty() and not result.is_misused
 
   Pool {
@@ -147,6 +150,37 @@ pub fn Pool.new(worker_count: Size, options: Options = Options {}) -> Pool {
 // `on_retire` says how a retiring worker's copy is folded into its survivor's.
 pub fn Pool.allocate(edit self, initial: [Int], on_retire: Fold = :sum) -> Block
     fails AllocateError {
+  spec space = old @space
+  spec has_size = 1 <= initial.size <= space.unit_words
+
+  // It's refused only for these reasons.
+  claim (fails :empty) == initial.is_empty()
+  claim (fails :too_large) == (initial.size > space.unit_words)
+  claim (fails :full)
+    == (has_size and space.is_full_for(initial.size) and space.chunks.size == @max_chunks)
+
+  // It goes to the fullest chunk that fits it, or else starts a new one, and takes no other words.
+  claim if succeeds {
+    if space.is_full_for(initial.size) {
+      result.offset == space.end() and @space.chunks.size == space.chunks.size + 1
+    } else {
+      space.is_place_for(initial.size, result.offset) and @space.chunks.size == space.chunks.size
+    }
+  }
+
+  claim if succeeds {
+    every offset in 0..@space.end() {
+      was_free = space.is_free(offset) or offset >= space.end()
+      @space.is_free(offset)
+        == (was_free and not (result.offset <= offset < result.offset + result.size))
+    }
+  }
+
+  claim if succeeds {
+    result.size == initial.size and result.serial == old @next_serial
+  }
+
+  claim if succeeds { @next_serial == result.serial + 1 }
   claim if succeeds and not @is_misused {
     @has(result)
       and not (old @requests).has(result.offset)
@@ -179,6 +213,11 @@ pub fn Pool.allocate(edit self, initial: [Int], on_retire: Fold = :sum) -> Block
 pub fn Pool.free(edit self, take block: Block) {
   claim @is_misused == not (old self).has(block)
   claim @requests == (old @requests).without(block.offset)
+  claim every offset: Int {
+    @space.is_free(offset)
+      == ((old @space).is_free(offset) or block.offset <= offset < block.offset + block.size)
+  }
+
   claim identical(@members, old @members)
   claim every other: Block {
     if (old self).has(block) and (old self).has(other) and other.offset != block.offset {
@@ -220,6 +259,7 @@ pub fn Pool.run<R: Owned, E>(
 // Returns where a word of this block is in any worker's `mine`, as in `mine[hits.at()] += 1`.
 pub fn Block.at(self, index: Int = 0) -> Size {
   require 0 <= index < @size
+  claim result == @offset + index
 
   @offset + index
 }
@@ -278,8 +318,15 @@ pub fn Pool.join(edit self) -> ignorable Worker {
   spec was = old self
 
   claim @workers() == was.workers() + [result] and @rank_of(result) == was.members.size
-  claim result.id == was.next_worker_id
-  claim identical(@requests, was.requests)
+  claim result.id == was.next_worker_id and @next_worker_id > result.id
+  claim identical(self, Pool {
+    ..was,
+    members: @members,
+    next_worker_id: @next_worker_id,
+    region: @region,
+    nursery: @nursery,
+  })
+
   claim every block: Block {
     if was.has(block) {
       @words(block, was.members.size) == was.request_for(block).initial
@@ -361,10 +408,25 @@ pub fn Pool.retire(edit self, worker: Worker, survivor: Worker) fails RetireErro
 pub fn Pool.workers(self) -> List<Worker> { @members.keys() }
 
 // Returns a worker's position in `workers()`, or none if it has retired.
-pub fn Pool.rank_of(self, worker: Worker) -> Size? { @members.position(worker) }
+pub fn Pool.rank_of(self, worker: Worker) -> Size? {
+  claim if result is some(rank) {
+    @workers().get(rank) == worker
+  } else {
+    not @workers().has(worker)
+  }
+
+  @members.position(worker)
+}
 
 // Says how much room each chunk has left.
 pub fn Pool.usage(self) -> List<ChunkUsage> {
+  claim result.size == @space.chunks.size
+  claim every number, usage in result {
+    map = @space.chunks[number].map
+    usage.free_words == map.free_before(map.size())
+      and usage.largest_gap == map.largest_gap_in(0, map.size())
+  }
+
   @space.chunks.map(chunk => {
     ChunkUsage { free_words: chunk.free_words, largest_gap: chunk.largest_gap }
   })
@@ -397,6 +459,8 @@ fn Pool.move_out(edit self) {
 // Reserves words for a new block in one of the chunks, or returns none if none has room.
 inline fn Pool.reserve(edit self, size: Size) -> Size? {
   proved require size >= 1
+  claim (result is none) == (old @space).is_full_for(size)
+  claim if result is some(offset) { (old @space).is_place_for(size, offset) }
   claim if result is some(offset) and not @is_misused {
     every start, request in @requests { are_apart(offset, size, start, request.initial.size) }
   }
@@ -461,6 +525,8 @@ inline fn set_folds(edit folds: [Fold], offset: Size, size: Size, kind: Fold) {
 }
 
 fn Pool.add_chunk(edit self) fails AllocateError {
+  claim succeeds or fails :full
+  claim fails == (old @space.chunks.size == @max_chunks)
   claim if fails { identical(self, old self) }
   claim every block: Block {
     if (old self).has(block) { @keeps(old self, block) }
