@@ -13,6 +13,7 @@ pub proof fn copy_of_shows_own_copy(pool: Pool, block: Block, worker: Worker, ra
 fn write_copy(edit pool: Pool, block: Block, worker: Worker, contents: [Int]) {
   spec was = old pool
 
+  claim if was.is_valid() { pool.is_valid() }
   claim if was.has(block) and was.rank_of(worker) is some(rank) {
     pool.words(block, rank) == contents
   }
@@ -35,21 +36,26 @@ fn write_copy(edit pool: Pool, block: Block, worker: Worker, contents: [Int]) {
 fn read_in_run(edit pool: Pool) -> List<List<Int>> {
   spec was = old pool
 
+  proved require was.is_valid()
   claim result.size == was.members.size
   claim every block: Block {
     if was.has(block) {
       every rank, mine in result {
-        every index in 0..block.size {
-          mine.get(block.offset + index) == was.word(block, rank, index)
-        }
+        every index in 0..block.size { mine.get(block.at(index)) == was.word(block, rank, index) }
       }
     }
   }
 
   proof blocks_are_whole(pool)
-  lent = pool.run((_, edit mine) => mine.list())
-  prove every rank, lane in lent { was.nursery.fills(was.region, rank, lane) }
-  lent
+  lanes_in_run(edit pool)
+}
+
+fn lanes_in_run(edit pool: Pool) -> List<List<Int>> {
+  proved require pool.nursery.is_valid()
+  claim every rank, lane in result { (old pool).nursery.fills((old pool).region, rank, lane) }
+  claim result.size == pool.members.size
+
+  pool.run((_, edit mine) => mine.list())
 }
 
 // What a worker writes over the whole of `mine` ends up as its own lane of the region.

@@ -22,22 +22,11 @@ pub type Nursery {
   slots_by_offset: Map<Size, Slot> = Map(),
   used: Size = 0,
 }
-  claim @used <= @region.lane_size
-  claim every _, slot in @slots_by_offset { slot.size >= 1 and slot.start + slot.size <= @used }
-  claim every first, a in @slots_by_offset {
-    every second, b in @slots_by_offset {
-      first == second or are_apart(a.start, a.size, b.start, b.size)
-    }
-  }
-  // A new block is given the words from `used` on, as they are.
-  claim every number in 0..@region.lane_count {
-    every position in @used..@region.lane_size { @region.word(number, position) == 0 }
-  }
 
 type Outcome<R: Owned, E: Owned> = returned(R) | failed(E)
 
 pub fn Nursery.new() -> Nursery {
-  claim result.is_empty()
+  claim result.is_clear()
 
   Nursery {}
 }
@@ -45,22 +34,24 @@ pub fn Nursery.new() -> Nursery {
 // Gives the block at `offset` a copy of `size` zeros for each lane of `home`. It returns false if
 // the block is too large, and then the caller has to write them.
 pub fn Nursery.admit(edit self, edit home: Region, offset: Size, size: Size) -> Bool {
-  proved require @serves(home), size >= 1
-  claim @serves(home) and home.lane_count == old home.lane_count
-  claim home.lane_size == old home.lane_size
-  claim result or (identical(self, old self) and identical(home, old home))
-  claim if result { @size_at(offset) == size }
-  claim every other: Int {
-    other == offset or @size_at(other) is none or @size_at(other) == (old self).size_at(other)
-  }
+  spec was_sound = (old self).serves(old home) and size >= 1
 
-  claim if result {
-    every number in 0..home.lane_count {
+  claim home.lane_count == old home.lane_count and home.lane_size == old home.lane_size
+  claim result or (identical(self, old self) and identical(home, old home))
+  claim if was_sound { @serves(home) }
+  claim if was_sound and result {
+    @size_at(offset) == size and every number in 0..home.lane_count {
       every index in 0..size { @word(home, offset, number, index) == 0 }
     }
   }
 
-  claim every other: Int { other == offset or @keeps(home, old self, old home, other) }
+  claim every other: Int {
+    other == offset or @size_at(other) is none or @size_at(other) == (old self).size_at(other)
+  }
+
+  claim if was_sound {
+    every other: Int { other == offset or @keeps(home, old self, old home, other) }
+  }
 
   if not @has_room(home, size) {
     wanted = min(home.lane_size / 4, max_words)
@@ -78,7 +69,7 @@ pub fn Nursery.admit(edit self, edit home: Region, offset: Size, size: Size) -> 
 
 // Drops a block that has been freed, if it's here.
 pub fn Nursery.forget(edit self, offset: Size) {
-  claim @size_at(offset) is none
+  claim if (old self).is_valid() { @is_valid() and @size_at(offset) is none }
   claim identical(@region, old @region) and @used == old @used
   claim every other: Int {
     other == offset or @slots_by_offset.get(other) == (old @slots_by_offset).get(other)
@@ -114,10 +105,11 @@ pub fn Nursery.total(self, position: Size) -> i128 {
 // Moves every block to its offset in `home`, which has to be done before that gains or loses a
 // lane.
 pub fn Nursery.move_out(edit self, edit home: Region) {
-  proved require @serves(home)
-  claim @is_empty()
   claim home.lane_count == old home.lane_count and home.lane_size == old home.lane_size
-  claim every offset: Int { @keeps(home, old self, old home, offset) }
+  claim identical(self, old self) or @slots_by_offset.is_empty()
+  claim if (old self).serves(old home) {
+    @is_clear() and every offset: Int { @keeps(home, old self, old home, offset) }
+  }
 
   if @used == 0 { return }
   edits = @copy_lanes(edit home)
@@ -130,8 +122,7 @@ pub inline fn Nursery.move_out_and_run<R: Owned, E>(
   edit home: Region,
   work: pure fn(Int, edit [Int]) -> R fails E,
 ) -> List<R> fails E {
-  proved require @serves(home)
-  claim @is_empty()
+  claim if (old self).serves(old home) { @is_clear() }
   claim home.lane_count == old home.lane_count and home.lane_size == old home.lane_size
 
   if @used == 0 { return home.map_lanes(work) }
@@ -142,6 +133,11 @@ pub inline fn Nursery.move_out_and_run<R: Owned, E>(
     outcome = Outcome<R, E>.returned(work(number, edit lane)) catch e { :failed(e) }
     (was_edited, outcome)
   })
+
+  prove visits.size == home.lane_count
+  prove if @is_valid() {
+    every number, visit in visits { visit.0 or @is_zero(number) }
+  }
 
   @clear(number => number < visits.size and visits[number].0)
   results_of(visits)
@@ -177,8 +173,13 @@ fn Nursery.has_room(self, home: Region, size: Size) -> Bool {
 fn Nursery.copy_lanes(self, edit home: Region) -> List<Bool> {
   claim home.lane_count == old home.lane_count and home.lane_size == old home.lane_size
   claim result.size == home.lane_count
-  claim every number, was_edited in result { was_edited or @is_zero(number) }
-  claim every number in 0..home.lane_count { @fills(old home, number, home.lane(number)) }
+  claim if @is_valid() {
+    every number, was_edited in result { was_edited or @is_zero(number) }
+  }
+
+  claim if @is_valid() {
+    every number in 0..home.lane_count { @fills(old home, number, home.lane(number)) }
+  }
 
   if @used * home.lane_count >= min_parallel_words {
     return home.map_lanes((number, edit lane) => @copy_lane(number, edit lane))
@@ -187,9 +188,14 @@ fn Nursery.copy_lanes(self, edit home: Region) -> List<Bool> {
   var edits = List<Bool>()
   for number in 0..home.lane_count {
     invariant edits.size == number
-    invariant every other, was_edited in edits { was_edited or @is_zero(other) }
+    invariant if @is_valid() {
+      every other, was_edited in edits { was_edited or @is_zero(other) }
+    }
+
     invariant every other in number..home.lane_count { home.lane(other) == (old home).lane(other) }
-    invariant every other in 0..number { @fills(old home, other, home.lane(other)) }
+    invariant if @is_valid() {
+      every other in 0..number { @fills(old home, other, home.lane(other)) }
+    }
 
     edits.push(@copy_lane(number, edit home.lane(number)))
   }
@@ -199,8 +205,8 @@ fn Nursery.copy_lanes(self, edit home: Region) -> List<Bool> {
 
 // Copies one worker's blocks to their offsets in its lane. It returns whether any word wasn't zero.
 simd fn Nursery.copy_lane(self, number: Size, edit lane: [Int]) -> Bool {
-  claim result or @is_zero(number)
-  claim @has_copied(number, lane, old lane, SpecMap())
+  claim if @is_valid() { result or @is_zero(number) }
+  claim if @is_valid() { @has_copied(number, lane, old lane, SpecMap()) }
 
   words = @region.lane(number)[..@used]
   var bits = 0
@@ -215,9 +221,9 @@ simd fn Nursery.copy_lane(self, number: Size, edit lane: [Int]) -> Bool {
   prove every position, word in words { word == @region.word(number, position) }
 
   if bits == 0 {
-    prove @is_zero(number)
+    prove if @is_valid() { @is_zero(number) }
     for offset, slot in @slots_by_offset {
-      invariant @has_copied(number, lane, old lane, _rest)
+      invariant if @is_valid() { @has_copied(number, lane, old lane, _rest) }
 
       write_zeros(edit lane[offset..offset + slot.size])
     }
@@ -226,7 +232,7 @@ simd fn Nursery.copy_lane(self, number: Size, edit lane: [Int]) -> Bool {
   }
 
   for offset, slot in @slots_by_offset {
-    invariant @has_copied(number, lane, old lane, _rest)
+    invariant if @is_valid() { @has_copied(number, lane, old lane, _rest) }
 
     lane[offset..offset + slot.size].copy_from(words[slot.start..slot.start + slot.size])
   }
@@ -259,7 +265,7 @@ inline fn write_zeros(edit words: [Int]) {
 }
 
 fn Nursery.wipe_lane(edit self, number: Size) {
-  claim @is_zero(number)
+  claim if (old self).is_valid() { @is_valid() and @is_zero(number) }
   claim @region.lane_count == old @region.lane_count and @region.lane_size == old @region.lane_size
   claim every other in 0..@region.lane_count {
     every position in 0..@region.lane_size {
@@ -272,12 +278,19 @@ fn Nursery.wipe_lane(edit self, number: Size) {
 
 // Forgets every block, and wipes the lanes that were edited.
 fn Nursery.clear(edit self, was_edited: fn(Size) -> Bool) {
-  proved require every number in 0..@region.lane_count { was_edited(number) or @is_zero(number) }
-  claim @is_empty()
+  spec is_told_right = (old self).is_valid() and every number in 0..old @region.lane_count {
+    was_edited(number) or (old self).is_zero(number)
+  }
+
+  claim @slots_by_offset.is_empty()
+  claim if is_told_right { @is_clear() }
 
   for number in 0..@region.lane_count {
-    invariant every other in 0..@region.lane_count {
-      @is_zero(other) or (number <= other and was_edited(other))
+    invariant @region.lane_count == old @region.lane_count
+    invariant if is_told_right {
+      @is_valid() and every other in 0..@region.lane_count {
+        @is_zero(other) or (number <= other and was_edited(other))
+      }
     }
 
     if was_edited(number) { @wipe_lane(number) }
@@ -293,14 +306,32 @@ pub spec fn are_apart(first: Int, first_size: Int, second: Int, second_size: Int
   first + first_size <= second or second + second_size <= first
 }
 
-pub spec fn Nursery.is_empty(self) -> Bool { @used == 0 and @slots_by_offset.is_empty() }
+// Whether the slots are apart, and the words that new blocks will be given are zeros.
+pub spec fn Nursery.is_valid(self) -> Bool {
+  @used <= @region.lane_size
+    and (every _, slot in @slots_by_offset { slot.size >= 1 and slot.start + slot.size <= @used })
+    and (every first, a in @slots_by_offset {
+      every second, b in @slots_by_offset {
+        first == second or are_apart(a.start, a.size, b.start, b.size)
+      }
+    })
+    and every number in 0..@region.lane_count {
+      every position in @used..@region.lane_size { @region.word(number, position) == 0 }
+    }
+}
+
+// Whether it has no blocks, and every word is zero.
+pub spec fn Nursery.is_clear(self) -> Bool {
+  @used == 0 and @slots_by_offset.is_empty() and @is_valid()
+}
 
 // The size of the block at `offset`, if it's here.
 pub spec fn Nursery.size_at(self, offset: Int) -> Int? { @slots_by_offset.get(offset)?.size }
 
-// Whether there's a lane for each of `home`'s, and any others hold only zeros.
+// Whether it's valid, with a lane for each of `home`'s, and only zeros in any others.
 pub spec fn Nursery.serves(self, home: Region) -> Bool {
-  (@used == 0 or home.lane_count <= @region.lane_count)
+  @is_valid()
+    and (@used == 0 or home.lane_count <= @region.lane_count)
     and every number in home.lane_count..@region.lane_count { @is_zero(number) }
 }
 

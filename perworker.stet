@@ -62,42 +62,15 @@ pub unique type Pool {
   freed_since_widening: i128 = 0,
   // What each live block was allocated with, by its offset.
   requests: ProofOnly<SpecMap<Size, Request>> = proof_only(SpecMap()),
-  // Whether `free` has been given a block that isn't this pool's. It may have released part of one
-  // that is, so from then on nothing is claimed of any block.
-  is_misused: ProofOnly<Bool> = proof_only(false),
 }
   claim @members.size == @region.lane_count
   claim every worker in @members { worker.id < @next_worker_id }
-  claim @nursery.serves(@region)
-  claim @folds.size == @space.end() and @folds.size <= @region.lane_size
-  claim @region.lane_size % @space.unit_words == 0
-  claim if @max_chunks is some(most) { @space.chunks.size <= most }
-  // No two blocks overlap.
-  claim @is_misused or every first, a in @requests {
-    every second, b in @requests {
-      first == second or are_apart(first, a.initial.size, second, b.initial.size)
-    }
+  // As claims on the type, the terms of `is_valid` would have to be proved again by each program
+  // that writes to a copy. `free` has its own claim, and laws.stet has one for `copy_of`.
+  claim every pub method except [free, copy_of] {
+    if (old self).is_valid() { @is_valid() }
   }
-  // Each block's words are reserved, and have its fold and its initial contents on record.
-  claim @is_misused or every start, request in @requests {
-    request.initial.size >= 1
-      and start + request.initial.size <= @folds.size
-      and every offset in start..start + request.initial.size {
-        not @space.is_free(offset)
-          and @folds[offset] == request.fold
-          and (@template.get(offset) else 0) == request.initial[offset - start]
-      }
-  }
-  // Only live blocks are folded, or are in the nursery.
-  claim @is_misused or every offset, kind in @folds {
-    kind is :discard
-      or any start, request in @requests { start <= offset < start + request.initial.size }
-  }
-  claim @is_misused or every offset: Size {
-    if @nursery.size_at(offset) is some(size) { @requests.get(offset)?.initial.size == size }
-  }
-  claim every method except [free, copy_of] { @is_misused == old @is_misused }
-  claim every method except [copy_of] { @next_serial >= old @next_serial }
+  claim every pub method except [copy_of] { @next_serial >= old @next_serial }
 
 spec data Request { initial: List<Int>, fold: Fold }
 
@@ -134,7 +107,7 @@ pub fn Pool.new(worker_count: Size, options: Options = Options {}) -> Pool {
   claim result.members.size == worker_count
   claim result.space.unit_words == options.unit_words and result.max_chunks == options.max_chunks
   claim result.space.chunks.is_empty()
-  claim result.requests.is_empty() and not result.is_misused
+  claim result.requests.is_empty() and result.is_valid()
 
   Pool {
     members: Set.of(List.filled_by(worker_count, id => Worker { id })),
@@ -181,7 +154,7 @@ pub fn Pool.allocate(edit self, initial: [Int], on_retire: Fold = :sum) -> Block
   }
 
   claim if succeeds { @next_serial == result.serial + 1 }
-  claim if succeeds and not @is_misused {
+  claim if succeeds and (old self).is_valid() {
     @has(result)
       and not (old @requests).has(result.offset)
       and @requests
@@ -211,7 +184,7 @@ pub fn Pool.allocate(edit self, initial: [Int], on_retire: Fold = :sum) -> Block
 
 // Gives a block's words back. If a handle is just dropped, they stay reserved.
 pub fn Pool.free(edit self, take block: Block) {
-  claim @is_misused == not (old self).has(block)
+  claim if (old self).has(block) { @is_valid() }
   claim @requests == (old @requests).without(block.offset)
   claim every offset: Int {
     @space.is_free(offset)
@@ -225,7 +198,6 @@ pub fn Pool.free(edit self, take block: Block) {
     }
   }
 
-  @is_misused = proof_only(not @has(block))
   @requests = proof_only(@requests.without(block.offset))
   @space.release(block.offset, block.size)
   @nursery.forget(block.offset)
@@ -250,7 +222,6 @@ pub fn Pool.run<R: Owned, E>(
   edit self,
   work: pure fn(Int, edit [Int]) -> R fails E,
 ) -> ignorable List<R> fails E {
-  claim @nursery.is_empty()
   claim identical(self, Pool { ..old self, region: @region, nursery: @nursery })
 
   @nursery.move_out_and_run(edit @region, work)
@@ -259,7 +230,6 @@ pub fn Pool.run<R: Owned, E>(
 // Returns where a word of this block is in any worker's `mine`, as in `mine[hits.at()] += 1`.
 pub fn Block.at(self, index: Int = 0) -> Size {
   require 0 <= index < @size
-  claim result == @offset + index
 
   @offset + index
 }
@@ -272,7 +242,7 @@ pub fn copy_in(mine: [Int], block: Block) -> edit [Int] {
 // Returns the exact sum of all the workers' copies of a counter, or of one word of a table.
 pub fn Pool.total(self, block: Block, index: Int = 0) -> i128 {
   require 0 <= index < block.size
-  claim result == @sum_of_copies(block, index)
+  claim if @is_valid() { result == @sum_of_copies(block, index) }
 
   if @nursery.find(block.offset) is some(start) { return @nursery.total(start + index) }
 
@@ -372,7 +342,7 @@ pub fn Pool.retire(edit self, worker: Worker, survivor: Worker) fails RetireErro
   // It's refused only for these reasons.
   claim (fails :unknown_worker) == (from < 0 or into < 0)
   claim (fails :same_worker) == (from >= 0 and worker == survivor)
-  claim if not was.is_misused {
+  claim if was.is_valid() {
     succeeds == (from >= 0 and into >= 0 and worker != survivor and was.sums_fit(from, into))
   }
 
@@ -434,9 +404,9 @@ pub fn Pool.usage(self) -> List<ChunkUsage> {
 
 // Puts every copy in the region.
 fn Pool.move_out(edit self) {
-  claim @nursery.is_empty()
+  claim if (old self).is_valid() { @is_valid() and @nursery.is_clear() }
   claim identical(self, Pool { ..old self, region: @region, nursery: @nursery })
-  claim @is_misused or every start, request in @requests {
+  claim not (old self).is_valid() or every start, request in @requests {
     every rank in 0..@members.size {
       every index in 0..request.initial.size {
         @region.word(rank, start + index) == (old self).word_at(start, rank, index)
@@ -458,17 +428,17 @@ fn Pool.move_out(edit self) {
 
 // Reserves words for a new block in one of the chunks, or returns none if none has room.
 inline fn Pool.reserve(edit self, size: Size) -> Size? {
-  proved require size >= 1
+  claim if (old self).is_valid() { @is_valid() }
   claim (result is none) == (old @space).is_full_for(size)
   claim if result is some(offset) { (old @space).is_place_for(size, offset) }
-  claim if result is some(offset) and not @is_misused {
+  claim if result is some(offset) and (old self).is_valid() {
     every start, request in @requests { are_apart(offset, size, start, request.initial.size) }
   }
 
   offset = try @space.reserve(size)
 
   // Two ranges that overlap both have the later one's first word.
-  prove @is_misused or every start, _ in @requests {
+  prove not (old self).is_valid() or every start, _ in @requests {
     max(offset, start) >= offset + size or (old @space).is_free(max(offset, start))
   }
 
@@ -477,19 +447,25 @@ inline fn Pool.reserve(edit self, size: Size) -> Size? {
 
 // Gives a new block its fold and its contents, for every worker and for those who join later.
 inline fn Pool.initialize(edit self, offset: Size, initial: [Int], on_retire: Fold) {
-  proved require initial.size >= 1, offset + initial.size <= @folds.size
-  proved require every other in offset..offset + initial.size { not @space.is_free(other) }
-  proved require @is_misused or every start, request in @requests {
-    are_apart(offset, initial.size, start, request.initial.size)
-  }
+  spec was = old self
+  spec is_new = was.is_valid()
+    and initial.size >= 1
+    and offset + initial.size <= was.folds.size
+    and (every other in offset..offset + initial.size { not was.space.is_free(other) })
+    and every start, request in was.requests {
+      are_apart(offset, initial.size, start, request.initial.size)
+    }
 
-  claim @requests == (old @requests).with_entry(offset, Request { initial, fold: on_retire })
-  claim @is_misused or every rank in 0..@members.size {
-    every index, word in initial { @nursery.word(@region, offset, rank, index) == word }
+  claim @requests == was.requests.with_entry(offset, Request { initial, fold: on_retire })
+  claim if is_new { @is_valid() }
+  claim if is_new {
+    every rank in 0..@members.size {
+      every index, word in initial { @word_at(offset, rank, index) == word }
+    }
   }
 
   claim every other: Block {
-    if (old self).has(other) { @keeps(old self, other) }
+    if is_new and was.has(other) { @keeps(was, other) }
   }
 
   proof blocks_are_whole(self)
@@ -525,6 +501,7 @@ inline fn set_folds(edit folds: [Fold], offset: Size, size: Size, kind: Fold) {
 }
 
 fn Pool.add_chunk(edit self) fails AllocateError {
+  claim if (old self).is_valid() { @is_valid() }
   claim succeeds or fails :full
   claim fails == (old @space.chunks.size == @max_chunks)
   claim if fails { identical(self, old self) }
@@ -549,6 +526,51 @@ fn Pool.add_chunk(edit self) fails AllocateError {
 }
 
 // The definitions below are only for claims.
+
+// Every pool is valid, unless it has been made to free a block of another's.
+spec fn Pool.is_valid(self) -> Bool {
+  @nursery.serves(@region)
+    and @folds.size == @space.end()
+    and @folds.size <= @region.lane_size
+    and @region.lane_size % @space.unit_words == 0
+    and @space.chunks.size <= (@max_chunks else @space.chunks.size)
+    and @blocks_are_apart()
+    and @blocks_are_recorded()
+    and @only_blocks_are_recorded()
+}
+
+// No two blocks overlap.
+spec fn Pool.blocks_are_apart(self) -> Bool {
+  every first, a in @requests {
+    every second, b in @requests {
+      first == second or are_apart(first, a.initial.size, second, b.initial.size)
+    }
+  }
+}
+
+// Each block's words are reserved, and have its fold and its initial contents on record.
+spec fn Pool.blocks_are_recorded(self) -> Bool {
+  every start, request in @requests {
+    request.initial.size >= 1
+      and start + request.initial.size <= @folds.size
+      and every offset in start..start + request.initial.size {
+        not @space.is_free(offset)
+          and @folds[offset] == request.fold
+          and (@template.get(offset) else 0) == request.initial[offset - start]
+      }
+  }
+}
+
+// Only live blocks are folded, or are in the nursery.
+spec fn Pool.only_blocks_are_recorded(self) -> Bool {
+  (every offset, kind in @folds {
+    kind is :discard
+      or any start, request in @requests { start <= offset < start + request.initial.size }
+  })
+    and every offset: Size {
+      if @nursery.size_at(offset) is some(size) { @requests.get(offset)?.initial.size == size }
+    }
+}
 
 // Whether each sum of two workers' copies fits in a word.
 spec fn Pool.sums_fit(self, from: Int, into: Int) -> Bool {
@@ -591,7 +613,7 @@ spec fn Pool.sum_of_copies(self, block: Block, index: Int) -> Int {
 
 // Whether this is one of the pool's live blocks.
 spec fn Pool.has(self, block: Block) -> Bool {
-  not @is_misused and @requests.get(block.offset)?.initial.size == block.size
+  @is_valid() and @requests.get(block.offset)?.initial.size == block.size
 }
 
 spec fn Pool.words(self, block: Block, rank: Int) -> [Int] {
@@ -607,6 +629,6 @@ spec fn Pool.keeps(self, was: Pool, block: Block) -> Bool {
 
 // The nursery has all of a live block or none of it.
 proof fn blocks_are_whole(pool: Pool) {
-  claim pool.is_misused
+  claim not pool.is_valid()
     or every start, request in pool.requests { pool.nursery.is_whole(start, request.initial.size) }
 }

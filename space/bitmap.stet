@@ -110,7 +110,7 @@ pub fn Bitmap.is_used(self, start: Size, end: Size) -> Bool {
 }
 
 pub fn Bitmap.flip(edit self, start: Size, end: Size) {
-  proved require start < end
+  require start < end
   claim @size() == (old self).size()
   claim every word: Int {
     @is_free(word) == ((old self).is_free(word) != (start <= word < end))

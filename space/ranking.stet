@@ -17,9 +17,9 @@ pub type Ranking {
   gaps_in_use: List<u64>,
   places_by_chunk: List<Place> = [],
 }
+  claim @is_valid()
 
 pub fn Ranking.new(unit_words: Size) -> Ranking {
-  claim result.is_valid()
   claim every chunk: Size { result.hint(chunk).gap == 0 }
 
   Ranking {
@@ -31,7 +31,7 @@ pub fn Ranking.new(unit_words: Size) -> Ranking {
 // Returns the chunk with the fewest free words, of those that have a gap of at least `size`. A tie
 // goes to the lowest number.
 pub fn Ranking.fullest_that_fits(self, size: Size) -> Size? {
-  proved require @is_valid(), size >= 1
+  require size >= 1
   claim is_fullest_that_fits(result, size, chunk => @hint(chunk))
 
   var best: Entry? = none, mask = u64.max_value() <<% (size % 64)
@@ -68,8 +68,7 @@ pub fn Ranking.fullest_that_fits(self, size: Size) -> Size? {
 // Records a chunk's hints, whether it's new or has changed.
 pub fn Ranking.update(edit self, chunk: Size, free_words: Size, gap: Size) {
   require gap <= free_words
-  proved require @is_valid()
-  claim @is_valid() and @hint(chunk) == Hint.new(free_words, gap)
+  claim @hint(chunk) == Hint.new(free_words, gap)
   claim every other: Size { other == chunk or @hint(other) == (old self).hint(other) }
 
   if chunk >= @places_by_chunk.size { @places_by_chunk.grow_to(chunk + 1, Place {}) }
@@ -88,9 +87,9 @@ fn Entry.outranks(self, other: Entry) -> Bool {
 }
 
 fn Ranking.reorder(edit self, place: Place, entry: Entry) {
-  proved require @is_valid(), @places_by_chunk.get(entry.chunk) == place
+  proved require @places_by_chunk.get(entry.chunk) == place
   proved require 1 <= place.gap <= entry.free_words
-  claim @is_valid() and @hint(entry.chunk) == Hint.new(entry.free_words, place.gap)
+  claim @hint(entry.chunk) == Hint.new(entry.free_words, place.gap)
   claim every other: Size {
     other == entry.chunk or @hint(other) == (old self).hint(other)
   }
@@ -99,9 +98,9 @@ fn Ranking.reorder(edit self, place: Place, entry: Entry) {
 }
 
 fn Ranking.insert(edit self, gap: Size, entry: Entry) {
-  proved require @is_valid(), @places_by_chunk.get(entry.chunk)?.gap == 0
+  proved require @places_by_chunk.get(entry.chunk)?.gap == 0
   proved require 1 <= gap <= entry.free_words
-  claim @is_valid() and @hint(entry.chunk) == Hint.new(entry.free_words, gap)
+  claim @hint(entry.chunk) == Hint.new(entry.free_words, gap)
   claim every other: Size {
     other == entry.chunk or @hint(other) == (old self).hint(other)
   }
@@ -113,8 +112,8 @@ fn Ranking.insert(edit self, gap: Size, entry: Entry) {
 }
 
 fn Ranking.remove(edit self, chunk: Size) {
-  proved require @is_valid(), @places_by_chunk.get(chunk) is some(now) and now.gap > 0
-  claim @is_valid() and @places_by_chunk.get(chunk)?.gap == 0
+  proved require @places_by_chunk.get(chunk) is some(now) and now.gap > 0
+  claim @places_by_chunk.get(chunk)?.gap == 0
   claim every other: Size { other == chunk or @hint(other) == (old self).hint(other) }
 
   place = replace(edit @places_by_chunk[chunk], Place {})
@@ -167,7 +166,7 @@ pub spec fn Ranking.hint(self, chunk: Size) -> Hint {
   Hint.new(@heaps_by_gap.get(place.gap)?.get(place.position)?.free_words else 0, place.gap)
 }
 
-pub spec fn Ranking.is_valid(self) -> Bool {
+spec fn Ranking.is_valid(self) -> Bool {
   1 <= @heaps_by_gap.size <= 64 * @gaps_in_use.size
     and @heaps_by_gap[0].is_empty()
     and (every place in @places_by_chunk { place.gap < @heaps_by_gap.size })

@@ -18,7 +18,6 @@ pub type Space {
       if chunk.map.is_free(word) { word < @unit_words }
     }
   }
-  claim @finder.is_valid()
   claim every number: Size { @finder.hint(number) == @hint(number) }
 
 // Both find the same chunk. A space changes to a Ranking when it outgrows a Shortlist.
@@ -45,7 +44,6 @@ pub fn Space.add_chunk(edit self) {
   if @finder is :few(_) and is_outgrown {
     var finder = Finder.many(Ranking.new(@unit_words))
     for number, chunk in @chunks {
-      invariant finder.is_valid()
       invariant every other: Size {
         finder.hint(other) == if other < number { @hint(other) } else { Hint.new(0, 0) }
       }
@@ -98,9 +96,9 @@ pub fn Space.release(edit self, offset: Size, size: Size) {
 }
 
 inline fn Finder.fullest_that_fits(edit self, size: Size) -> Size? {
-  proved require @is_valid(), size >= 1
+  require size >= 1
   claim is_fullest_that_fits(result, size, number => @hint(number))
-  claim @is_valid() and every number: Size { @hint(number) == (old self).hint(number) }
+  claim every number: Size { @hint(number) == (old self).hint(number) }
 
   match edit self {
     :few(list) => list.fullest_that_fits(size)
@@ -109,8 +107,7 @@ inline fn Finder.fullest_that_fits(edit self, size: Size) -> Size? {
 }
 
 inline fn Finder.update(edit self, number: Size, chunk: Chunk) {
-  proved require @is_valid()
-  claim @is_valid() and @hint(number) == Hint.new(chunk.free_words, chunk.largest_gap)
+  claim @hint(number) == Hint.new(chunk.free_words, chunk.largest_gap)
   claim every other: Size { other == number or @hint(other) == (old self).hint(other) }
 
   match edit self {
@@ -153,12 +150,5 @@ spec fn Finder.hint(self, number: Size) -> Hint {
   match self {
     :few(list) => list.hint(number)
     :many(heaps) => heaps.hint(number)
-  }
-}
-
-spec fn Finder.is_valid(self) -> Bool {
-  match self {
-    :few(_) => true
-    :many(heaps) => heaps.is_valid()
   }
 }

@@ -1,0 +1,39 @@
+#!/bin/sh
+# Checks that a program which imports the package owes none of its proofs. A claim on a type that
+# reads a copy's words, or a `proved require` on a pub function, would make it prove them again,
+# which takes minutes and can't be done for the loop below.
+set -eu
+
+package=$PWD
+project=$(mktemp -d)
+trap 'rm -rf "$project"' EXIT
+cd "$project"
+stet new . tool empty > /dev/null
+rm -f src/main.tests
+cat > src/main.stet <<'END'
+import local/perworker { Pool }
+
+data Stalled { rank: Int }
+
+fn main() {
+  var pool = Pool.new(8)
+  hits = pool.allocate([0])
+  pool.run((rank, edit mine) => {
+    if mine[hits.at()] > 0 { fail Stalled { rank } }
+    mine[hits.at()] += 10
+  })
+
+  pool.retire(pool.join(), survivor: pool.workers()[0])
+  for worker in pool.workers() {
+    for edit word in pool.copy_of(hits, worker) { word += 1 }
+  }
+
+  Console.print("{pool.total(hits)}")
+  pool.free(hits)
+}
+END
+
+stet add "$package" local/perworker
+stet prove
+test ! -e proofs/found  # Any long search would have been saved there.
+test "$(stet run)" = 88
