@@ -1,0 +1,112 @@
+// The terms that a pool's claims are stated in. None of this is built.
+
+part of perworker
+
+// The arguments of the `allocate` that made a block.
+spec data Request { initial: List<Int>, fold: Fold }
+
+// Whether the pool is valid, and this is one of its live blocks.
+spec fn Pool.has(self, block: Block) -> Bool {
+  @is_valid() and @requests.get(block.offset)?.initial.size == block.size
+}
+
+spec fn Pool.request_for(self, block: Block) -> Request {
+  @requests.get(block.offset) else Request { initial: [], fold: :discard }
+}
+
+// One word of one worker's copy of the block at `offset`, wherever that's kept.
+spec fn Pool.word_at(self, offset: Int, rank: Int, index: Int) -> Int {
+  @nursery.word(@region, offset, rank, index)
+}
+
+spec fn Pool.word(self, block: Block, rank: Int, index: Int) -> Int {
+  @word_at(block.offset, rank, index)
+}
+
+spec fn Pool.words(self, block: Block, rank: Int) -> [Int] {
+  range_list(0, block.size).map(index => @word(block, rank, index))
+}
+
+spec fn Pool.sum_of_copies(self, block: Block, index: Int) -> Int {
+  range_list(0, @members.size).sum(rank => @word(block, rank, index))
+}
+
+// Whether each worker that the pool had still has the same words in its copy of a block.
+spec fn Pool.keeps(self, was: Pool, block: Block) -> Bool {
+  every rank in 0..was.members.size {
+    every index in 0..block.size { @word(block, rank, index) == was.word(block, rank, index) }
+  }
+}
+
+// Whether each sum of two workers' copies fits in a word.
+spec fn Pool.sums_fit(self, from: Int, into: Int) -> Bool {
+  every start, request in @requests {
+    request.fold is not :sum or every index in 0..request.initial.size {
+      sum = @word_at(start, from, index) + @word_at(start, into, index)
+      Int.min_value() <= sum <= Int.max_value()
+    }
+  }
+}
+
+// Whether a block's copies are what they should be once rank `from` has retired into rank `into`.
+spec fn Pool.has_folded(self, was: Pool, block: Block, from: Int, into: Int) -> Bool {
+  every rank in 0..@members.size {
+    earlier_rank = if rank == from { was.members.size - 1 } else { rank }
+    every index in 0..block.size {
+      (kept, given) = (was.word(block, earlier_rank, index), was.word(block, from, index))
+      @word(block, rank, index)
+        == if earlier_rank == into { was.request_for(block).fold.folded(kept, given) } else { kept }
+    }
+  }
+}
+
+// Every pool is valid, unless it has been made to free a block of another's.
+spec fn Pool.is_valid(self) -> Bool {
+  @nursery.serves(@region)
+    and @folds.size == @space.end()
+    and @folds.size <= @region.lane_size
+    and @region.lane_size % @space.unit_words == 0
+    and @space.chunks.size <= (@max_chunks else @space.chunks.size)
+    and @blocks_are_apart()
+    and @blocks_are_recorded()
+    and @only_blocks_are_recorded()
+}
+
+// No two blocks overlap.
+spec fn Pool.blocks_are_apart(self) -> Bool {
+  every first, a in @requests {
+    every second, b in @requests {
+      first == second or are_apart(first, a.initial.size, second, b.initial.size)
+    }
+  }
+}
+
+// Each block's words are reserved, and have its fold and its initial contents on record.
+spec fn Pool.blocks_are_recorded(self) -> Bool {
+  every start, request in @requests {
+    request.initial.size >= 1
+      and start + request.initial.size <= @folds.size
+      and every offset in start..start + request.initial.size {
+        not @space.is_free(offset)
+          and @folds[offset] == request.fold
+          and (@template.get(offset) else 0) == request.initial[offset - start]
+      }
+  }
+}
+
+// Only live blocks are folded, or are in the nursery.
+spec fn Pool.only_blocks_are_recorded(self) -> Bool {
+  (every offset, kind in @folds {
+    kind is :discard
+      or any start, request in @requests { start <= offset < start + request.initial.size }
+  })
+    and every offset: Size {
+      if @nursery.size_at(offset) is some(size) { @requests.get(offset)?.initial.size == size }
+    }
+}
+
+// The nursery has all of a live block or none of it.
+proof fn blocks_are_whole(pool: Pool) {
+  claim not pool.is_valid()
+    or every start, request in pool.requests { pool.nursery.is_whole(start, request.initial.size) }
+}
