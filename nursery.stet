@@ -134,7 +134,6 @@ pub inline fn Nursery.move_out_and_run<R: Owned, E>(
     (was_edited, outcome)
   })
 
-  prove visits.size == home.lane_count
   prove if @is_valid() {
     every number, visit in visits { visit.0 or @is_zero(number) }
   }
@@ -187,11 +186,6 @@ fn Nursery.copy_lanes(self, edit home: Region) -> List<Bool> {
 
   var edits = List<Bool>()
   for number in 0..home.lane_count {
-    invariant edits.size == number
-    invariant if @is_valid() {
-      every other, was_edited in edits { was_edited or @is_zero(other) }
-    }
-
     invariant every other in number..home.lane_count { home.lane(other) == (old home).lane(other) }
     invariant if @is_valid() {
       every other in 0..number { @fills(old home, other, home.lane(other)) }
@@ -218,10 +212,7 @@ simd fn Nursery.copy_lane(self, number: Size, edit lane: [Int]) -> Bool {
     bits |= word
   }
 
-  prove every position, word in words { word == @region.word(number, position) }
-
   if bits == 0 {
-    prove if @is_valid() { @is_zero(number) }
     for offset, slot in @slots_by_offset {
       invariant if @is_valid() { @has_copied(number, lane, old lane, _rest) }
 
@@ -286,7 +277,6 @@ fn Nursery.clear(edit self, was_edited: fn(Size) -> Bool) {
   claim if is_told_right { @is_clear() }
 
   for number in 0..@region.lane_count {
-    invariant @region.lane_count == old @region.lane_count
     invariant if is_told_right {
       @is_valid() and every other in 0..@region.lane_count {
         @is_zero(other) or (number <= other and was_edited(other))

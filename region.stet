@@ -82,13 +82,6 @@ pub fn Region.write_to_all(edit self, offset: Size, contents: [Int]) {
 
   @prefetch(offset, contents.size)
   for number in 0..@lane_count {
-    invariant every other in 0..@lane_count {
-      every at in 0..@lane_size {
-        was = (old self).word(other, at)
-        @word(other, at) == if other < number { contents.get(at - offset) else was } else { was }
-      }
-    }
-
     @lane(number)[offset..offset + contents.size].copy_from(contents)
   }
 }

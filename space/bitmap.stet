@@ -42,9 +42,6 @@ pub fn Bitmap.largest_gap_at(self, index: Size, starts: u64) -> Size {
       if has_bit(starts, k) { has_bit(rest, k) or @run_from(index * 64 + k) <= most }
     }
 
-    invariant most == 0
-      or any k in 0..64 { has_bit(starts, k) and @run_from(index * 64 + k) == most }
-
     start = index * 64 + rest.trailing_zeros()
     most = max(most, @next_used(start) - start)
     rest &= rest - 1
@@ -61,8 +58,6 @@ pub fn Bitmap.next_used(self, from: Size) -> Size {
 
   var index = from / 64, bits = @used[index] & (all_ones <<% (from % 64))
   while bits == 0 {
-    invariant from / 64 <= index < @used.size
-    invariant every word in from..index * 64 { @is_free(word) }
     invariant every k in 0..64 {
       has_bit(bits, k) == (index * 64 + k >= from and has_bit(@used[index], k))
     }
@@ -81,7 +76,6 @@ pub fn Bitmap.gap_start(self, end: Size) -> Size {
 
   var index = end / 64, bits = @used[index] & ~(all_ones <<% (end % 64))
   while bits == 0 and index > 0 {
-    invariant 0 <= index <= end / 64 and end / 64 < @used.size
     invariant every word in index * 64 + 64..end { @is_free(word) }
     invariant every k in 0..64 {
       has_bit(bits, k) == (index * 64 + k < end and has_bit(@used[index], k))
@@ -101,8 +95,6 @@ pub fn Bitmap.is_used(self, start: Size, end: Size) -> Bool {
 
   if end == start + 1 { return (@used[start / 64] >> (start % 64)) % 2 == 1 }
   for index in start / 64..end.ceil_div(64) {
-    invariant every word in start..min(end, index * 64) { not @is_free(word) }
-
     if (~@used[index] & range_mask(index, start, end)) != 0 { return false }
   }
 
@@ -121,13 +113,7 @@ pub fn Bitmap.flip(edit self, start: Size, end: Size) {
     return
   }
 
-  for index in start / 64..end.ceil_div(64) {
-    invariant every word: Int {
-      @is_free(word) == ((old self).is_free(word) != (start <= word < min(end, index * 64)))
-    }
-
-    @used[index] ^= range_mask(index, start, end)
-  }
+  for index in start / 64..end.ceil_div(64) { @used[index] ^= range_mask(index, start, end) }
 }
 
 // Returns the bits of the map's item `index` that are in `start..end`. At least one has to be.

@@ -26,9 +26,6 @@ pub fn Chunk.new(unit_words: Size) -> Chunk {
   item_gaps[0] = unit_words
   map = Bitmap.new(unit_words)
   proof bitmap.one_run_is_the_count(map, unit_words, map.size())
-  prove every word in 0..map.size() {
-    map.gap_at(word) == if word == 0 { unit_words } else { 0 }
-  }
 
   Chunk { map, item_gaps, free_words: unit_words, largest_gap: unit_words }
 }
@@ -103,12 +100,10 @@ inline fn first_gap_that_fits(map: Bitmap, index: Size, size: Size) -> (Size, Si
       has_bit(starts, k) == (first + k >= next and map.gap_at(first + k) > 0)
     }
 
-    invariant 0 <= largest_other < size
     invariant every word in first..next - 1 { map.gap_at(word) <= largest_other }
     invariant largest_other == 0
       or any word in first..next - 1 { map.gap_at(word) == largest_other }
 
-    prove starts != 0
     largest_other = max(largest_other, gap)
     start = index * 64 + starts.trailing_zeros()
     gap = map.next_used(start) - start

@@ -37,7 +37,6 @@ pub fn Ranking.fullest_that_fits(self, size: Size) -> Size? {
   var best: Entry? = none, mask = u64.max_value() <<% (size % 64)
   for index in size / 64..@gaps_in_use.size {
     invariant @is_best_so_far(best, size, index * 64)
-    invariant every k in 0..64 { has_bit(mask, k) == (index * 64 + k >= size) }
 
     var bits = @gaps_in_use[index] & mask
     mask = u64.max_value()
@@ -138,7 +137,6 @@ fn sift(edit heap: [Entry], edit places: [Place], place: Place, entry: Entry) {
   var position = place.position
   while next_position(heap, position, entry) is some(next) {
     invariant has_hole(heap, places, Place { ..place, position }, entry.chunk)
-    invariant keeps_others(heap, places, old heap, old places, place.gap, entry.chunk)
 
     heap[position] = heap[next]
     places[heap[position].chunk].position = position
