@@ -271,3 +271,13 @@ pub proof fn lanes_share_no_line(region: Region, base: Size, first: Size, second
   claim last_of_first / 64 < first_of_second / 64
   claim last_of_first / 128 < first_of_second / 128
 }
+
+// Nor is one in the same line as a byte outside the region, such as one of the nursery's.
+pub proof fn lanes_share_no_line_outside(region: Region, base: Size, number: Size) {
+  require base >= 1, number < region.lane_count
+
+  spec first = base + 8 * region.position(number, 0)
+  spec last = base + 8 * region.position(number, region.lane_size - 1) + 7
+  claim (base - 1) / 128 < first / 128
+  claim last / 128 < (base + 8 * region.words.size) / 128
+}

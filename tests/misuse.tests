@@ -1,6 +1,6 @@
 // A caller's mistakes have to panic, since they'd otherwise reach another block's words.
 
-import perworker { Block, Pool }
+import perworker { Block, Options, Pool }
 import sim
 import tasks
 
@@ -75,4 +75,19 @@ test "totals panic for a block that's newer than they are, even in a freed one's
   expect panics(() => totals.total(newer))
   expect totals.total(kept) == pool.workers().size
   expect pool.totals().total(newer) == 0
+}
+
+test "freeing another pool's block panics if its words are free here, or run past a unit" {
+  (own_size, other_size) = each((3, 3), (2, 3), (4, 5))
+  did_panic = panics(() => {
+    var pool = Pool.new(1, Options { unit_words: 4 }), other = Pool.new(1)
+    for size in [own_size, 4] {
+      _ = pool.allocate(List.filled(size, 0)) catch _ { return 0 }
+    }
+
+    pool.free(other.allocate(List.filled(other_size, 0)) catch _ { return 0 })
+    0
+  })
+
+  expect did_panic == (other_size > own_size)
 }

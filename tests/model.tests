@@ -64,6 +64,15 @@ fn World.run(edit self) {
   }
 }
 
+data Stalled {}
+
+// One worker fails and the rest write nothing, so every copy has to stay as it is.
+fn World.run_and_fail(edit self) {
+  if @workers.is_empty() { return }
+  failing = @rng.below(@workers.size)
+  expect @pool.run((rank, _) => if rank == failing { fail Stalled {} }) fails Stalled {}
+}
+
 fn World.edit_copy(edit self) {
   if @blocks.is_empty() or @workers.is_empty() { return }
   worker = @workers[@rng.below(@workers.size)]
@@ -151,14 +160,15 @@ test "a pool agrees with the model after every step" (seed: u32, size: u8, is_cr
     blocks: [],
   }
 
-  for _ in 0..60 {
-    match world.rng.below(14) {
+  for _ in 0..65 {
+    match world.rng.below(15) {
       0..=3 => world.allocate()
       4 | 5 => world.free()
       6 => world.run()
       7 | 8 => world.join()
       9 | 10 => world.edit_copy()
       11 => world.report()
+      12 => world.run_and_fail()
       else => world.retire()
     }
 
