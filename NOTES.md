@@ -4,6 +4,7 @@
 - **Is a counter's initial value counted once, or once for each worker?** A total is taken to be the plain sum of the copies. So if a counter starts at 5, each worker that joins adds 5 to its total, and retiring that worker doesn't take the 5 away.
 - **How is a table folded?** The spec only speaks of counters' totals. Here the caller picks a fold for each block, and it's a sum, word by word, unless they say otherwise.
 - **What if a survivor can't hold a sum?** The retirement is refused, since wrapping or clamping would change the total.
+- **What do totals give for a block that's newer than they are?** They panic. Zero would be wrong for a block with other initial contents, and would hide the mistake.
 
 ## Rules that must always hold
 1. Two workers' copies never share a cache line.

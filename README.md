@@ -43,7 +43,7 @@ Sizes count words, and a word is a 64-bit Int.
 | `pool.workers()`, `pool.rank_of(worker)` | Lists the workers, or finds one's position in that list. A retirement can change a rank, so keep the `Worker`. |
 | `pool.usage()` | Gives each chunk's free words and largest gap. |
 
-Use a `Block` or a `Worker` only with the pool that it came from, since nothing checks that.
+Use a `Block`, a `Worker` or a `Totals` only with the pool that it came from, since nothing checks that.
 
 ## How it works
 ```text
@@ -52,7 +52,7 @@ Use a `Block` or a `Worker` only with the pool that it came from, since nothing 
 128 bytes   |  unit  |  unit  |  unit  | room to grow |    worker 1
 128 bytes
 ```
-The region is one list of words, and a copy is at `padding + rank * stride + offset` (region.stet). Each chunk has one bitmap for all of its units, and knows its largest gap (space/chunk.stet). A request searches only the bitmap of the fullest chunk that fits it. That chunk is found by a vector scan of the hints (space/shortlist.stet), or past 1,024 chunks, from heaps (space/ranking.stet).
+The region is one list of words, and a copy is at `padding + rank * stride + offset` (region.stet). Each chunk has one bitmap for all of its units (space/bitmap.stet), and knows its largest gap (space/chunk.stet). A request searches only the bitmap of the fullest chunk that fits it. That chunk is found by a vector scan of the hints (space/shortlist.stet), or past 1,024 chunks, from heaps (space/ranking.stet).
 
 With six workers or more, a new block of zeros isn't written into every lane. Its copies wait in a nursery, which is a second, small region that's already zero, and each worker's thread moves its own into place at the next `run` (nursery.stet). So blocks that start as zeros are the cheapest.
 
@@ -78,20 +78,31 @@ bench/main.stet times each call, with four workers:
 An update to a counter that's in the cache takes each worker 1.4 ns, against 2.5 ns if the copies are packed side by side. A call of `run` costs about 800 ns, so give it a batch of work.
 
 ## What's proved
-- Different workers' parts of the region never share a cache line of 64 or 128 bytes, however the region is aligned. That `run` lends each thread just its own part is only tested.
-- A retirement first moves any blocks out of the nursery, and it's only tested that this keeps their values. From there on:
-  - It keeps the total of every word that's marked `:sum`. That `allocate` marks the right words is only tested.
-  - It succeeds exactly when it names two different workers of the pool and every sum fits in a word. Otherwise it changes nothing.
-- `pool.total` returns the exact sum of a word over all lanes. The nursery may have lanes with no worker, and it's only tested that those hold zeros.
-- A new worker starts with the pool's record of initial contents, and zeros past its end. That `allocate` keeps the record right is only tested.
+These hold for calls that return, on a pool whose blocks are its own. Once a pool has been made to free another's block, nothing is proved of its copies.
 
-These cover calls that return. The package's own indexes and sums are checked at run time where they aren't proved.
+- **Retiring.** `retire` keeps the total of every word of every `:sum` block. The survivor gets each block's fold of the two copies, and the other workers keep theirs. It succeeds exactly when it names two different workers of the pool and every sum fits in a word.
+- **Joining.** A new worker's copy of each block has the contents that the block was allocated with, and the other workers keep their values.
+- **Allocating.** A new block has its initial contents in every worker's copy. No two blocks overlap, and `allocate`, `free` and `totals` leave every other copy as it was, even as the pool grows.
+- **Placement.** A request goes to the first gap that holds it in the fullest chunk that has one, and a tie goes to the oldest chunk. That's so for both ways of finding a chunk. A chunk is added only if none fits, and `:full` is only given if the pool also has `max_chunks`. `free` gives back just the block's words. Each chunk's hints, which `usage` reports, are exact.
+- **Refusals.** A refused `allocate` or `retire` changes nothing. After an `:overflow` a copy may have moved out of the nursery, with the same values.
+- **Totals.** `total` is the exact sum of the workers' copies, and `totals` gives the sums that they had at the call.
+- **Private copies.** `copy_of` gives the worker's own copy, and a write there changes no other. In `run`, a worker finds its own copy of every block, and what it writes over `mine` becomes its own lane. Those are proved of two closures, one that reads all of `mine` and one that overwrites it (laws.stet). Other closures are only tested.
+- **Cache lines.** Different workers' lanes never share a line of 64 or 128 bytes with each other or with what's around them, in the region or the nursery, however those are aligned.
+
+The claims are on the calls in perworker.stet, and terms.stet defines their words. Most rest on `is_valid`, which `Pool.new` establishes and every call keeps. For `run`, that's proved of the closures in this project. The proofs take a parallel loop to give the results of a plain one.
 
 ## What's only tested
-- A request goes to the fullest chunk that fits, blocks never overlap, and the gap hints are exact. These are compared with a plain allocator, on random histories.
-- Each copy keeps its values as the pool grows and as blocks and workers come and go, each fold gives the right answer, and a refused allocation changes nothing (tests/model.tests).
-- `totals` gives the same answers as `total`.
+- That proper calls return, with no panic or endless loop.
+- That a `run` keeps the words that a worker doesn't write, even if it fails. Random histories of every call are compared with a plain model (tests/model.tests).
 - No update is lost on real threads, with 20,000 blocks (test/threads.stet), or under the streaming service's load (test/streams.sh).
+- A second `free` of a block, or a use after it, doesn't compile (test/misuse.sh).
+- A program that imports the package doesn't have to prove any of its claims (test/importer.sh).
 
 ## What's checked at run time
-An index outside a block panics in `at` and `total`, as does `copy_of` for a worker who has retired. Indexing `mine` in any other way can reach the same worker's other blocks, but never another worker's.
+These panic, as tests/misuse.tests shows:
+- An index outside a block, in `at`, in either `total`, or on a copy.
+- `copy_of` for a worker who has retired.
+- Reading totals for a block that's newer than they are.
+- Freeing a block whose words aren't all in use in one unit. That catches some blocks of other pools, but not all.
+
+The package's own indexes and sums are checked where they aren't proved. Indexing `mine` without `at` can reach the same worker's other blocks, but never another worker's.
