@@ -68,5 +68,8 @@ fn write_in_run(edit pool: Pool, contents: [List<Int>]) {
 
   claim every rank in 0..pool.members.size { contents.get(rank)?.size == pool.region.lane_size }
 
+  // No block is left in the nursery, so those lanes are what's read from then on.
+  claim if (old pool).is_valid() { pool.nursery.is_clear() }
+
   pool.run((rank, edit mine) => mine.copy_from(contents[rank]))
 }
