@@ -1,6 +1,10 @@
 // One chunk's occupancy map, and the hints that keep a search of it short.
 
+import cost
 import ./bitmap { Bitmap }
+
+// The most work that finding or joining gaps takes, in a unit of any size.
+const max_search_steps = 10_000
 
 pub type Chunk {
   pub readonly map: Bitmap,
@@ -39,6 +43,8 @@ pub fn Chunk.reserve(edit self, size: Size) -> Size {
   claim every word: Int {
     @map.is_free(word) == ((old @map).is_free(word) and not (result <= word < result + size))
   }
+
+  claim cost.steps() <= max_search_steps + size
 
   index = @first_item_that_fits(size)
   (start, gap, largest_other) = first_gap_that_fits(@map, index, size)
@@ -118,6 +124,8 @@ pub fn Chunk.release(edit self, start: Size, size: Size) {
   claim every word: Int {
     @map.is_free(word) == ((old @map).is_free(word) or start <= word < start + size)
   }
+
+  claim cost.steps() <= max_search_steps + size
 
   end = start + size
   first = @map.gap_start(start)
