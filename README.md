@@ -52,7 +52,7 @@ Use a `Block`, a `Worker` or a `Totals` only with the pool that it came from, si
 128 bytes   |  unit  |  unit  |  unit  | room to grow |    worker 1
 128 bytes
 ```
-The region is one list of words, and a copy is at `padding + rank * stride + offset` (region.stet). Each chunk has one bitmap for all of its units (space/bitmap.stet), and knows its largest gap (space/chunk.stet). A request searches only the bitmap of the fullest chunk that fits it. That chunk is found by a vector scan of the hints (space/shortlist.stet), or past 1,024 chunks, from heaps (space/ranking.stet).
+The region is one list of words, and a copy is at `padding + rank * stride + offset` (region.stet). Each chunk has one bitmap for all of its units (space/bitmap.stet), and knows its largest gap (space/chunk.stet). A request searches only the fullest chunk that fits it, where finer hints lead straight to a gap (space/peaks.stet). That chunk is found by a vector scan of the hints (space/shortlist.stet), or past 1,024 chunks, from heaps (space/ranking.stet). Units of more than 2^20 words get a plain scan instead (space/roster.stet).
 
 With six workers or more, a new block of zeros isn't written into every lane. Its copies wait in a nursery, which is a second, small region that's already zero, and each worker's thread moves its own into place at the next `run` (nursery.stet). So blocks that start as zeros are the cheapest.
 
@@ -75,6 +75,8 @@ bench/main.stet times each call, with four workers:
 | Free a random block and allocate another | 125 ns | 420 ns |
 | Join and retire a worker | 0.12 ms | 7 ms |
 
+With a unit of millions of words, allocating and freeing a small block takes about four times as long as with the default.
+
 An update to a counter that's in the cache takes each worker 1.4 ns, against 2.5 ns if the copies are packed side by side. A call of `run` costs about 800 ns, so give it a batch of work.
 
 ## What's proved
@@ -83,7 +85,8 @@ These hold for calls that return, on a pool whose blocks are its own. Once a poo
 - **Retiring.** `retire` keeps the total of every word of every `:sum` block. The survivor gets each block's fold of the two copies, and the other workers keep theirs. It succeeds exactly when it names two different workers of the pool and every sum fits in a word.
 - **Joining.** A new worker's copy of each block has the contents that the block was allocated with, and the other workers keep their values.
 - **Allocating.** A new block has its initial contents in every worker's copy. No two blocks overlap, and `allocate`, `free` and `totals` leave every other copy as it was, even as the pool grows.
-- **Placement.** A request goes to the first gap that holds it in the fullest chunk that has one, and a tie goes to the oldest chunk. That's so for both ways of finding a chunk. A chunk is added only if none fits, and `:full` is only given if the pool also has `max_chunks`. `free` gives back just the block's words. Each chunk's hints, which `usage` reports, are exact.
+- **Placement.** A request goes to the first gap that holds it in the fullest chunk that has one, and a tie goes to the oldest chunk. That's so for each way of finding a chunk. A chunk is added only if none fits, and `:full` is only given if the pool also has `max_chunks`. `free` gives back just the block's words. Each chunk's hints, which `usage` reports, are exact.
+- **Short searches.** Taking or giving back words in a chunk needs at most 10,000 steps, plus one for each word of the block, however large the unit is. A step is about one turn of a loop. The time to choose the chunk is only tested.
 - **Refusals.** A refused `allocate` or `retire` changes nothing. After an `:overflow` a copy may have moved out of the nursery, with the same values.
 - **Totals.** `total` is the exact sum of the workers' copies, and `totals` gives the sums that they had at the call.
 - **Private copies.** `copy_of` gives the worker's own copy, and a write there changes no other. In `run`, a worker finds its own copy of every block, and what it writes over `mine` becomes its own lane. Those are proved of two closures, one that reads all of `mine` and one that overwrites it (laws.stet). Other closures are only tested.
@@ -95,6 +98,7 @@ The claims are on the calls in perworker.stet, and terms.stet defines their word
 - That proper calls return, with no panic or endless loop.
 - That a `run` keeps the words that a worker doesn't write, even if it fails. Random histories of every call are compared with a plain model (tests/model.tests).
 - No update is lost on real threads, with 20,000 blocks (test/threads.stet), or under the streaming service's load (test/streams.sh).
+- A large unit doesn't make `allocate` and `free` much slower for small blocks (test/large_units.stet).
 - A second `free` of a block, or a use after it, doesn't compile (test/misuse.sh).
 - A program that imports the package doesn't have to prove any of its claims (test/importer.sh).
 

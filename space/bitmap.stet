@@ -24,68 +24,43 @@ pub fn Bitmap.gap_starts(self, index: Size) -> u64 {
   ~@used[index] & ((@used[index] <<% 1) | (previous >> 63))
 }
 
-// Returns the size of the largest of some of an item's gaps, or 0 if there are none.
-pub fn Bitmap.largest_gap_at(self, index: Size, starts: u64) -> Size {
+// Counts the free words from `start` on, but stops at 64.
+pub fn Bitmap.short_run_from(self, start: Size) -> Size {
+  require start / 64 < @used.size
+  claim result == min(@run_from(start), 64)
+
+  @bits_before(start + 64).trailing_zeros()
+}
+
+// Counts the free words that come just before `end`, but stops at 64.
+pub fn Bitmap.short_run_to(self, end: Size) -> Size {
+  claim result == min(end - @run_start(end), 64)
+
+  bits = @bits_before(end)
+  spec run = end - @run_start(end)
+  prove run >= 64 or has_bit(bits, 63 - run)
+  prove bits == 0 or not @is_free(end - 1 - bits.leading_zeros())
+  bits.leading_zeros()
+}
+
+// Returns the bits of the 64 words before `end`. A word that's outside the map counts as used.
+inline fn Bitmap.bits_before(self, end: Int) -> u64 {
+  require end >= 0
+  claim every k in 0..64 { has_bit(result, k) == not @is_free(end - 64 + k) }
+
+  index = end / 64
+  shift_pair(@used.get(index - 1) else all_ones, @used.get(index) else all_ones, end % 64)
+}
+
+// Shifts a number of 128 bits to the right, and returns its low half.
+inline fn shift_pair(low: u64, high: u64, count: Size) -> u64 {
+  require count < 64
   claim every k in 0..64 {
-    if has_bit(starts, k) { @run_from(index * 64 + k) <= result }
+    has_bit(result, k)
+      == if k + count < 64 { has_bit(low, k + count) } else { has_bit(high, k + count - 64) }
   }
 
-  claim result == 0 or any k in 0..64 { has_bit(starts, k) and @run_from(index * 64 + k) == result }
-
-  var most = 0, rest = starts
-  while rest != 0 {
-    invariant every k in 0..64 {
-      if has_bit(rest, k) { has_bit(starts, k) }
-    }
-
-    invariant every k in 0..64 {
-      if has_bit(starts, k) { has_bit(rest, k) or @run_from(index * 64 + k) <= most }
-    }
-
-    start = index * 64 + rest.trailing_zeros()
-    most = max(most, @next_used(start) - start)
-    rest &= rest - 1
-  }
-
-  most
-}
-
-// Returns the first used word from `from` on, or the end of the unit.
-pub fn Bitmap.next_used(self, from: Size) -> Size {
-  claim from <= result < @size() and not @is_free(result)
-  claim every word in from..result { @is_free(word) }
-  claim result == from + @run_from(from)
-
-  var index = from / 64, bits = @used[index] & (all_ones <<% (from % 64))
-  while bits == 0 {
-    invariant every k in 0..64 {
-      has_bit(bits, k) == (index * 64 + k >= from and has_bit(@used[index], k))
-    }
-
-    index += 1
-    bits = @used[index]
-  }
-
-  index * 64 + bits.trailing_zeros()
-}
-
-// Returns where the free words that come just before `end` begin, or `end` if there are none.
-pub fn Bitmap.gap_start(self, end: Size) -> Size {
-  claim result <= end and not @is_free(result - 1)
-  claim every word in result..end { @is_free(word) }
-
-  var index = end / 64, bits = @used[index] & ~(all_ones <<% (end % 64))
-  while bits == 0 and index > 0 {
-    invariant every word in index * 64 + 64..end { @is_free(word) }
-    invariant every k in 0..64 {
-      has_bit(bits, k) == (index * 64 + k < end and has_bit(@used[index], k))
-    }
-
-    index -= 1
-    bits = @used[index]
-  }
-
-  index * 64 + bits.bit_width()
+  (low >> count) | ((high <<% 1) <<% (63 - count))
 }
 
 pub fn Bitmap.is_used(self, start: Size, end: Size) -> Bool {
@@ -142,6 +117,17 @@ pub spec fn Bitmap.run_from(self, start: Int) -> Int {
   claim every word in start..start + result { @is_free(word) }
 
   if @is_free(start) { 1 + @run_from(start + 1) } else { 0 }
+}
+
+// Where the free words that come just before `end` begin, or `end` if there are none.
+pub spec fn Bitmap.run_start(self, end: Int) -> Int {
+  opaque
+
+  decreases max(end, 0)
+  claim min(end, 0) <= result <= end and not @is_free(result - 1)
+  claim every word in result..end { @is_free(word) }
+
+  if @is_free(end - 1) { @run_start(end - 1) } else { end }
 }
 
 // The size of the gap that starts at a word, or 0 if none does.

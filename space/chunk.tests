@@ -21,6 +21,19 @@ test "a released block joins the gaps on both sides of it" {
   expect chunk.reserve(143) == 1
 }
 
+// The longest of these cross a group of hints, and a group of groups.
+test "a released block joins gaps of any length, wherever they start" {
+  (kept, gap) = (each(1, 63, 64), each(1, 63, 64, 65, 128, 5000, 270_000))
+  var chunk = Chunk.new(kept + 2 * gap + 2)
+  for size in [kept, gap, 1, gap, 1] { _ = chunk.reserve(size) }
+  chunk.release(kept, gap)
+  chunk.release(kept + gap + 1, gap)
+  expect chunk.largest_gap == gap
+  chunk.release(kept + gap, 1)
+  expect chunk.largest_gap == 2 * gap + 1
+  expect chunk.reserve(2 * gap + 1) == kept and chunk.largest_gap == 0
+}
+
 test "the map and its hints agree with a plain list of flags" (seed: u32, size: u8, most: u8) {
   unit_words = Int(size) + 1
   var rng = random.new(seed), blocks = List<(Int, Int)>()

@@ -1,4 +1,4 @@
-// The rule for choosing a chunk, which both ways of finding one are proved to follow.
+// The rule for choosing a chunk, which each way of finding one is proved to follow.
 
 // What a search knows of a chunk. One that's full, or that doesn't exist, has zeros.
 pub spec data Hint { free_words: Int, gap: Int }

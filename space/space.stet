@@ -4,6 +4,7 @@
 import ./chunk { Chunk }
 import ./hint { Hint, is_fullest_that_fits }
 import ./ranking { Ranking }
+import ./roster { Roster }
 import ./shortlist { Shortlist }
 
 pub type UnitWords = Size where it >= 1
@@ -20,13 +21,14 @@ pub type Space {
   }
   claim every number: Size { @finder.hint(number) == @hint(number) }
 
-// Both find the same chunk. A space changes to a Ranking when it outgrows a Shortlist.
-type Finder = few(Shortlist) | many(Ranking)
+// All of these find the same chunk. A space changes to a Ranking when it outgrows a Shortlist.
+type Finder = few(Shortlist) | many(Ranking) | large(Roster)
 
 pub fn Space.new(unit_words: UnitWords) -> Space {
   claim result.unit_words == unit_words and result.chunks.is_empty()
 
-  Space { unit_words, finder: :few(Shortlist.new()) }
+  is_large = unit_words > shortlist.max_unit_words
+  Space { unit_words, finder: if is_large { :large(Roster.new()) } else { :few(Shortlist.new()) } }
 }
 
 // The number of offsets, whether they're used or free.
@@ -40,8 +42,7 @@ pub fn Space.add_chunk(edit self) {
     @is_free(offset) == ((old self).is_free(offset) or (old self).end() <= offset < @end())
   }
 
-  is_outgrown = @chunks.size == shortlist.max_chunks or @unit_words > shortlist.max_unit_words
-  if @finder is :few(_) and is_outgrown {
+  if @finder is :few(_) and @chunks.size == shortlist.max_chunks {
     var finder = Finder.many(Ranking.new(@unit_words))
     for number, chunk in @chunks {
       invariant every other: Size {
@@ -103,6 +104,7 @@ inline fn Finder.fullest_that_fits(edit self, size: Size) -> Size? {
   match edit self {
     :few(list) => list.fullest_that_fits(size)
     :many(heaps) => heaps.fullest_that_fits(size)
+    :large(list) => list.fullest_that_fits(size)
   }
 }
 
@@ -113,6 +115,7 @@ inline fn Finder.update(edit self, number: Size, chunk: Chunk) {
   match edit self {
     :few(list) => list.update(number, chunk.free_words, chunk.largest_gap)
     :many(heaps) => heaps.update(number, chunk.free_words, chunk.largest_gap)
+    :large(list) => list.update(number, chunk.free_words, chunk.largest_gap)
   }
 }
 
@@ -150,5 +153,6 @@ spec fn Finder.hint(self, number: Size) -> Hint {
   match self {
     :few(list) => list.hint(number)
     :many(heaps) => heaps.hint(number)
+    :large(list) => list.hint(number)
   }
 }

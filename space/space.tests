@@ -40,7 +40,7 @@ test "it picks the same offsets as the plain allocator" (seed: u32, size: u8, mo
   unit_words = Int(size) % 140 + 1
   var rng = random.new(seed), blocks = List<(Int, Int)>()
   var space = Space.new(unit_words), model = PlainSpace { unit_words }
-  if each(false, true) { space.finder = :many(Ranking.new(unit_words)) }
+  space.finder = each(space.finder, :many(Ranking.new(unit_words)), :large(Roster.new()))
   for _ in 0..100 {
     if not blocks.is_empty() and rng.chance(0.4) {
       (offset, held) = blocks.swap_remove(rng.below(blocks.size))
