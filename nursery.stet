@@ -186,6 +186,7 @@ fn Nursery.copy_lanes(self, edit home: Region) -> List<Bool> {
 
   var edits = List<Bool>()
   for number in 0..home.lane_count {
+    // The lanes that are still to come are as they were, and the earlier ones are filled.
     invariant every other in number..home.lane_count { home.lane(other) == (old home).lane(other) }
     invariant if @is_valid() {
       every other in 0..number { @fills(old home, other, home.lane(other)) }

@@ -85,11 +85,7 @@ simd fn bits_at_least(sizes: [Size], least: Size) -> u64 {
   claim every k in 0..64 { has_bit(result, k) == (k < sizes.size and sizes[k] >= least) }
 
   var bits = u64(0)
-  for index, size in sizes {
-    invariant every k in 0..64 { has_bit(bits, k) == (k < index and sizes[k] >= least) }
-
-    bits |= u64(Int(size >= least)) << index
-  }
+  for index, size in sizes { bits |= u64(Int(size >= least)) << index }
 
   bits
 }
@@ -124,6 +120,4 @@ pub spec fn levels(count: Int) -> Int {
   if count <= group { 1 } else { 1 + levels(count.ceil_div(group)) }
 }
 
-pub proof fn levels_are_few(count: Size) {
-  claim levels(count) <= 10 by { unfold levels(count) 11 }
-}
+pub proof fn levels_are_few(count: Size) { claim levels(count) <= 10 }
