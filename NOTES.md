@@ -1,8 +1,10 @@
 # Notes
 
 ## Open questions
-- **Is a counter's initial value counted once, or once for each worker?** A total is taken to be the plain sum of the copies. So if a counter starts at 5, each worker that joins adds 5 to its total, and retiring that worker doesn't take the 5 away.
+- **Should a pool refuse another pool's blocks and workers?** It doesn't, so that mistake breaks rule 5 silently: freeing another pool's counter frees this pool's at the same offset, and the next block overwrites it. A random id for each pool would catch it in `free`, `retire`, `copy_of` and the totals. But every program that imports the package would have to grant it `Random`, and `mine[block.at()]` would still be unchecked unless `mine` stopped being a plain slice.
+- **Is a counter's initial value counted once, or once for each worker?** A total is taken to be the plain sum of the copies. So if a counter starts at 5, each worker that joins adds 5 to its total, and retiring that worker doesn't take the 5 away. Replacing a worker 100 times adds 500.
 - **How is a table folded?** The spec only speaks of counters' totals. Here the caller picks a fold for each block, and it's a sum, word by word, unless they say otherwise.
+- **Should `total` follow a block's fold?** It's always a sum, so a `:max` block whose copies are 10 and 11 has a total of 21, which becomes 11 when one retires. The alternative is to give the fold of all the copies, and to panic for `:discard`.
 - **What if a survivor can't hold a sum?** The retirement is refused, since wrapping or clamping would change the total.
 - **What do totals give for a block that's newer than they are?** They panic. Zero would be wrong for a block with other initial contents, and would hide the mistake.
 
@@ -22,5 +24,4 @@
 - A pool may start with no workers, but its last worker can't retire, as there'd be no survivor.
 - Ranks run from 0 with no holes. A new worker gets the highest, and when one retires, the highest takes over its rank.
 - A fold takes the retiring worker's whole values, including the initial contents that they started from.
-- `total` is a sum, whatever the block's fold.
 - If a worker fails in `run`, some others may not have run, and no update is undone.

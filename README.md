@@ -36,14 +36,16 @@ Sizes count words, and a word is a 64-bit Int.
 | `pool.run((rank, edit mine) => …)` | Runs all the workers at once, and returns their results. The closure can't do input or output, so read a batch first. |
 | `mine[block.at(index)]`, `copy_in(edit mine, block)` | In `run`, finds one word of the worker's own copy, or all of it. |
 | `pool.copy_of(block, worker)` | Between runs, finds any worker's copy, to read or change. |
-| `pool.total(block, index)` | Adds up one word of all the copies, exactly, as an i128. |
-| `pool.totals()` | Adds up every word of every block at once, on several threads, for a report on the whole pool. Read the result with `.total(block, index)`, which panics for a block that was allocated after the call. It takes as much memory as one worker's copies, or two if a sum overflows a word. |
+| `pool.total(block, index)` | Adds up one word of all the copies, exactly, as an i128. It's a sum even for a `:min` or `:max` block, so read those with `copy_of`. |
+| `pool.totals()` | Adds up every word of every block at once, on several threads, for a report on the whole pool. Read the result with `.total(block, index)`, which panics for a block that was allocated after the call. It takes as much memory as one worker's copies. If any sum overflows a word, as with a `:min` block that starts at the largest Int, it takes twice that, and three times during the call. |
 | `pool.join()` | Adds a `Worker`, who sees every block's initial contents. |
 | `pool.retire(worker, survivor)` | Folds one worker's copies into another's. It fails with `:unknown_worker`, `:same_worker` or `:overflow`. |
 | `pool.workers()`, `pool.rank_of(worker)` | Lists the workers, or finds one's position in that list. A retirement can change a rank, so keep the `Worker`. |
 | `pool.usage()` | Gives each chunk's free words and largest gap. |
 
-Use a `Block`, a `Worker` or a `Totals` only with the pool that it came from, since nothing checks that.
+Two mistakes aren't caught, and silently give wrong values:
+- **Using a `Block`, a `Worker` or a `Totals` with another pool.** It's taken for whatever has the same number there, so `free` or `retire` can remove the wrong one.
+- **Keeping a position from `at` after its block is freed.** It then reaches whichever block takes that place.
 
 ## How it works
 ```text
@@ -80,7 +82,7 @@ With a unit of millions of words, allocating and freeing a small block takes abo
 An update to a counter that's in the cache takes each worker 1.4 ns, against 2.5 ns if the copies are packed side by side. A call of `run` costs about 800 ns, so give it a batch of work.
 
 ## What's proved
-These hold for calls that return, on a pool whose blocks are its own. Once a pool has been made to free another's block, nothing is proved of its copies.
+These hold for calls that return, and that are given the pool's own blocks and workers. Once a pool has been made to free another's block, nothing is proved of its copies.
 
 - **Retiring.** `retire` keeps the total of every word of every `:sum` block. The survivor gets each block's fold of the two copies, and the other workers keep theirs. It succeeds exactly when it names two different workers of the pool and every sum fits in a word.
 - **Joining.** A new worker's copy of each block has the contents that the block was allocated with, and the other workers keep their values.
@@ -99,7 +101,7 @@ The claims are on the calls in perworker.stet, and terms.stet defines their word
 - That a `run` keeps the words that a worker doesn't write, even if it fails. Random histories of every call are compared with a plain model (tests/model.tests).
 - No update is lost on real threads, with 20,000 blocks (test/threads.stet), or under the streaming service's load (test/streams.sh).
 - A large unit doesn't make `allocate` and `free` much slower for small blocks (test/large_units.stet).
-- A second `free` of a block, or a use after it, doesn't compile (test/misuse.sh).
+- A second `free` of a block, or a use of its handle after the first, doesn't compile (test/misuse.sh).
 - A program that imports the package doesn't have to prove any of its claims (test/importer.sh).
 
 ## What's checked at run time
