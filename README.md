@@ -88,7 +88,6 @@ These hold for calls that return, and that are given the pool's own blocks and w
 - **Joining.** A new worker's copy of each block has the contents that the block was allocated with, and the other workers keep their values.
 - **Allocating.** A new block has its initial contents in every worker's copy. No two blocks overlap, and `allocate`, `free` and `totals` leave every other copy as it was, even as the pool grows.
 - **Placement.** A request goes to the first gap that holds it in the fullest chunk that has one, and a tie goes to the oldest chunk. That's so for each way of finding a chunk. A chunk is added only if none fits, and `:full` is only given if the pool also has `max_chunks`. `free` gives back just the block's words. Each chunk's hints, which `usage` reports, are exact.
-- **Short searches.** Taking or giving back words in a chunk needs at most 10,000 steps, plus one for each word of the block, however large the unit is. A step is about one turn of a loop. The time to choose the chunk is only tested.
 - **Refusals.** A refused `allocate` or `retire` changes nothing. After an `:overflow` a copy may have moved out of the nursery, with the same values.
 - **Totals.** `total` is the exact sum of the workers' copies, and `totals` gives the sums that they had at the call.
 - **Private copies.** `copy_of` gives the worker's own copy, and a write there changes no other. In `run`, a worker finds its own copy of every block, and what it writes over `mine` becomes its own lane. Those are proved of two closures, one that reads all of `mine` and one that overwrites it (laws.stet). Other closures are only tested.

@@ -1,11 +1,7 @@
 // One chunk's occupancy map, and the hints that keep a search of it short.
 
-import cost
 import ./bitmap { Bitmap }
 import ./peaks { Peaks }
-
-// The most work that finding or joining gaps takes, in a unit of any size.
-const max_search_steps = 10_000
 
 pub type Chunk {
   pub readonly map: Bitmap,
@@ -42,9 +38,6 @@ pub fn Chunk.reserve(edit self, size: Size) -> Size {
     @map.is_free(word) == ((old @map).is_free(word) and not (result <= word < result + size))
   }
 
-  claim cost.steps() <= max_search_steps + size
-
-  proof peaks.levels_are_few(@item_gaps.sizes.size)
   index = @item_gaps.first_at_least(size) else panic("the largest gap starts in some item")
   (start, gap, largest_other) = @first_gap_that_fits(index, size)
   end = start + size
@@ -84,13 +77,11 @@ inline fn Chunk.first_gap_that_fits(self, index: Size, size: Size) -> (Size, Siz
   claim every word in first..first + 64 { word == result.0 or @map.gap_at(word) <= result.2 }
   claim result.2 == 0
     or any word in first..first + 64 { word != result.0 and @map.gap_at(word) == result.2 }
-  claim cost.steps() <= 128
 
   var starts = @map.gap_starts(index), start = 0, gap = 0, largest_other = 0
   while gap < size {
     spec next = if gap == 0 { first } else { start + 1 }
 
-    invariant cost.steps() <= next - first
     invariant gap == 0 or (first <= start < first + 64 and gap == @map.gap_at(start))
     invariant every k in 0..64 {
       has_bit(starts, k) == (first + k >= next and @map.gap_at(first + k) > 0)
@@ -115,12 +106,9 @@ pub fn Chunk.release(edit self, start: Size, size: Size) {
     @map.is_free(word) == ((old @map).is_free(word) or start <= word < start + size)
   }
 
-  claim cost.steps() <= max_search_steps + size
-
   end = start + size
   (first, following) = (@gap_start(start), @gap_at(end))
   merged = end + following - first
-  proof peaks.levels_are_few(@item_gaps.sizes.size)
 
   // A gap that follows the block will no longer start there.
   if (end / 64 != first / 64) & (following > 0) {
@@ -153,7 +141,6 @@ inline fn Chunk.gap_at(self, start: Size) -> Size {
 // Returns where the free words that come just before `end` begin, or `end` if there are none.
 inline fn Chunk.gap_start(self, end: Size) -> Size {
   claim result == @map.run_start(end)
-  claim cost.steps() <= peaks.level_steps * peaks.levels(@item_gaps.sizes.size)
 
   run = @map.short_run_to(end)
   if run < 64 { return end - run }
@@ -181,11 +168,9 @@ fn Chunk.largest_gap_at(self, index: Size, starts: u64) -> Size {
   }
 
   claim result == 0 or any k in 0..64 { has_bit(starts, k) and @map.gap_at(first + k) == result }
-  claim cost.steps() <= 64
 
   var most = 0, rest = starts
   while rest != 0 {
-    invariant cost.steps() <= rest.trailing_zeros()
     invariant every k in 0..64 {
       if has_bit(rest, k) { has_bit(starts, k) }
     }

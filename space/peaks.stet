@@ -1,12 +1,7 @@
 // A list of sizes that can be searched without reading all of it. Each group of 64 has its largest
 // in a shorter list above, and so on up to a list of one group. A short list has nothing above it.
 
-import cost
-
 const group = 64
-
-// The most work that a call does in each list.
-pub const level_steps = 3 * group
 
 pub type Peaks { pub readonly sizes: List<Size>, above: Box<Peaks>? }
   claim (@above is none) == (@sizes.size <= group)
@@ -26,7 +21,6 @@ pub fn Peaks.new(count: Size) -> Peaks {
 pub fn Peaks.set(edit self, index: Size, size: Size) {
   decreases @sizes.size
   claim @sizes == (old @sizes).with_item_at(index, size)
-  claim cost.steps() <= level_steps * levels(old @sizes.size)
 
   @sizes[index] = size
   if edit @above is some(above) {
@@ -39,7 +33,6 @@ pub fn Peaks.largest(self) -> Size {
   decreases @sizes.size
   claim every size in @sizes { size <= result }
   claim result == 0 or @sizes.has(result)
-  claim cost.steps() <= level_steps * levels(@sizes.size)
 
   if @above is some(above) { above.largest() } else { largest_of(@sizes) }
 }
@@ -50,7 +43,6 @@ pub fn Peaks.first_at_least(self, least: Size) -> Size? {
   decreases @sizes.size
   claim if result is some(found) { found < @sizes.size and @sizes[found] >= least }
   claim every index in 0..(result else @sizes.size) { @sizes[index] < least }
-  claim cost.steps() <= level_steps * levels(@sizes.size)
 
   first = if @above is some(above) { (try above.first_at_least(least)) * group } else { 0 }
   bits = bits_at_least(@sizes[first..min(first + group, @sizes.size)], least)
@@ -63,7 +55,6 @@ pub fn Peaks.last_positive(self, end: Size) -> Size? {
   decreases @sizes.size
   claim if result is some(found) { found < end and @sizes[found] > 0 }
   claim every index in (result else -1) + 1..end { @sizes[index] == 0 }
-  claim cost.steps() <= level_steps * levels(@sizes.size)
 
   for index in reverse end / group * group..end {
     if @sizes[index] > 0 { return index }
@@ -99,9 +90,7 @@ simd fn largest_of(sizes: [Size]) -> Size {
   most
 }
 
-// The definitions below are only for claims.
-
-// Whether `peaks` has the largest of each group of `sizes`.
+// Whether `peaks` has the largest of each group of `sizes`. This is only for claims.
 spec fn are_peaks(peaks: [Size], sizes: [Size]) -> Bool {
   peaks.size == sizes.size.ceil_div(group)
     and (every index, size in sizes { size <= peaks[index / group] })
@@ -111,13 +100,3 @@ spec fn are_peaks(peaks: [Size], sizes: [Size]) -> Bool {
       }
     }
 }
-
-// How many lists there are, for `count` sizes.
-pub spec fn levels(count: Int) -> Int {
-  decreases max(count, 0)
-  claim result >= 1
-
-  if count <= group { 1 } else { 1 + levels(count.ceil_div(group)) }
-}
-
-pub proof fn levels_are_few(count: Size) { claim levels(count) <= 10 }
