@@ -186,8 +186,10 @@ fn Nursery.copy_lanes(self, edit home: Region) -> List<Bool> {
 
   var edits = List<Bool>()
   for number in 0..home.lane_count {
-    // The lanes that are still to come are as they were, and the earlier ones are filled.
+    // The lanes that are still to come are as they were.
     invariant every other in number..home.lane_count { home.lane(other) == (old home).lane(other) }
+
+    // The earlier ones are filled.
     invariant if @is_valid() {
       every other in 0..number { @fills(old home, other, home.lane(other)) }
     }
