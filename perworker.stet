@@ -24,6 +24,9 @@ pub data Options {
   unit_words: UnitWords = 1024,
   // With none, the pool grows for as long as there's memory.
   max_chunks: Size? = none,
+  // A program with several pools should give each its own, so that they refuse each other's blocks
+  // and workers.
+  id: Int = 0,
 }
 
 // The handle of an allocation, which finds every worker's copy of it. It can't be copied, and

@@ -15,9 +15,9 @@ fn table_between_others(edit pool: Pool) -> Block {
   block
 }
 
-fn panics(call: concurrent fn() -> i128) -> Bool {
+fn panics<E: Copy>(call: concurrent fn() -> i128 fails E) -> Bool {
   sim.allow_panics(1)
-  _ = tasks.isolated(f: call) catch e { return e.reason is :panic }
+  _ = tasks.isolated(f: call) catch tasks.StopReport(e) { return e.reason is :panic }
   false
 }
 
@@ -90,4 +90,54 @@ test "freeing another pool's block panics if its words are free here, or run pas
   })
 
   expect did_panic == (other_size > own_size)
+}
+
+// Returns a pool of two workers, and its only counter, which totals 1000.
+fn pool_with_counter(id: Int) -> (Pool, Block) {
+  var pool = Pool.new(2, Options { id })
+  counter = pool.allocate([0])
+  pool.run((_, edit mine) => { mine[counter.at()] += 500 })
+  (pool, counter)
+}
+
+fn two_ids() -> (Int, Int) { each((1, 2), (0, 1 << 32)) }
+
+test "free panics for a foreign block" {
+  (id, other_id) = two_ids()
+  expect panics(() => {
+    var pool = pool_with_counter(id).0
+    (_, foreign) = pool_with_counter(other_id)
+    pool.free(foreign)
+    0
+  })
+}
+
+test "copy_of and both kinds of total panic for a foreign block" {
+  (id, other_id) = two_ids()
+  var (pool, counter) = pool_with_counter(id)
+  (_, foreign) = pool_with_counter(other_id)
+  totals = pool.totals()
+  expect panics(() => pool.total(foreign))
+  expect panics(() => pool.copy_of(foreign, pool.workers()[0])[0])
+  expect panics(() => totals.total(foreign))
+  expect pool.total(counter) == 1000 and totals.total(counter) == 1000
+}
+
+test "a foreign worker is unknown, whether it was there from the start or joined" {
+  (id, other_id) = two_ids()
+  var (pool, counter) = pool_with_counter(id)
+  var other = pool_with_counter(other_id).0
+  (own, foreign) = if each(false, true) {
+    (pool.join(), other.join())
+  } else {
+    (pool.workers()[1], other.workers()[1])
+  }
+
+  workers = pool.workers()
+  expect pool.retire(foreign, survivor: workers[0]) fails :unknown_worker
+  expect pool.retire(workers[0], survivor: foreign) fails :unknown_worker
+  expect pool.retire(foreign, survivor: foreign) fails :unknown_worker
+  expect pool.workers() == workers and pool.total(counter) == 1000
+  expect pool.rank_of(foreign) is none and foreign != own
+  expect panics(() => pool.copy_of(counter, foreign)[0])
 }
