@@ -1,7 +1,24 @@
-// Claims about the words that `copy_of` and `run` lend to a caller. Those two can't state them, so
-// each is on a function that makes such a call. Nothing calls these.
+// Claims about two pools, and about the words that `copy_of` and `run` lend to a caller. The calls
+// can't state these themselves, so each is on a function that makes such a call. Nothing calls
+// these.
 
 part of perworker
+
+// A pool doesn't know any worker of a pool with another id. With `retire`'s claims, that makes such
+// a worker an `:unknown_worker`.
+pub proof fn foreign_workers_are_unknown(pool: Pool, other: Pool) {
+  require pool.id != other.id
+  claim every worker in other.workers() {
+    not pool.workers().has(worker) and pool.rank_of(worker) is none
+  }
+}
+
+// `copy_of` only returns for a block with the pool's id, and for one of its present workers.
+fn find_copy(pool: Pool, block: Block, worker: Worker) {
+  claim block.pool_id == pool.id and pool.workers().has(worker)
+
+  _ = pool.copy_of(block, worker)
+}
 
 // `copy_of` shows the worker's own copy, and so do the other claims when they speak of one.
 pub proof fn copy_of_shows_own_copy(pool: Pool, block: Block, worker: Worker, rank: Size) {

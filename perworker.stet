@@ -37,6 +37,7 @@ pub unique type Block {
   pub readonly size: Size,
   // How many blocks the pool had given out before this one.
   serial: Size,
+  pool_id: Int,
 }
   // No list is long enough to break this. It spares `mine[block.at()]` three of its four guards.
   where offset <= 1 << 55 and 1 <= size <= 1 << 55
@@ -48,6 +49,7 @@ Worker is Equal
 
 // It's unique because a copy would leave one handle standing for two blocks.
 pub unique type Pool {
+  id: Int,
   // A worker's position here is its rank, and the number of its lane in the region.
   members: Set<Worker>,
   next_worker_id: Size,
@@ -73,7 +75,7 @@ pub unique type Pool {
   claim every pub method except [free, copy_of] {
     if (old self).is_valid() { @is_valid() }
   }
-  claim every pub method except [copy_of] { @next_serial >= old @next_serial }
+  claim every pub method except [copy_of] { @id == old @id and @next_serial >= old @next_serial }
 
 pub type AllocateError = empty | too_large | full
 
@@ -102,15 +104,16 @@ RetireError is Shown {
 pub data ChunkUsage { free_words: Size, largest_gap: Size }
 
 // Every block's totals, as they were when `Pool.totals` was called.
-pub type Totals { sums: Sums, next_serial: Size }
+pub type Totals { sums: Sums, next_serial: Size, pool_id: Int }
 
 pub fn Pool.new(worker_count: Size, options: Options = Options {}) -> Pool {
-  claim result.members.size == worker_count
+  claim result.id == options.id and result.members.size == worker_count
   claim result.space.unit_words == options.unit_words and result.max_chunks == options.max_chunks
   claim result.space.chunks.is_empty()
   claim result.requests.is_empty() and result.is_valid()
 
   Pool {
+    id: options.id,
     members: Set.of(List.filled_by(worker_count, id => Worker { id })),
     next_worker_id: worker_count,
     max_chunks: options.max_chunks,
@@ -154,6 +157,8 @@ pub fn Pool.allocate(edit self, initial: [Int], on_retire: Fold = :sum) -> Block
     result.size == initial.size and old @next_serial <= result.serial < @next_serial
   }
 
+  claim if succeeds { result.pool_id == @id }
+
   // The pool remembers the request, and every worker's copy starts as `initial`.
   claim if succeeds and (old self).is_valid() {
     @has(result)
@@ -181,11 +186,12 @@ pub fn Pool.allocate(edit self, initial: [Int], on_retire: Fold = :sum) -> Block
 
   @initialize(offset, initial, on_retire)
   @next_serial += 1
-  Block { offset, size, serial: @next_serial - 1 }
+  Block { offset, size, serial: @next_serial - 1, pool_id: @id }
 }
 
 // Gives a block's words back. If a handle is just dropped, they stay reserved.
 pub fn Pool.free(edit self, take block: Block) {
+  claim block.pool_id == @id
   claim if (old self).has(block) { @is_valid() }
   claim @requests == (old @requests).without(block.offset)
   claim every offset: Int {
@@ -244,6 +250,7 @@ pub fn copy_in(mine: [Int], block: Block) -> edit [Int] {
 // Returns the exact sum of all the workers' copies of a counter, or of one word of a table.
 pub fn Pool.total(self, block: Block, index: Int = 0) -> i128 {
   require 0 <= index < block.size
+  claim block.pool_id == @id
   claim if @is_valid() { result == @sum_of_copies(block, index) }
 
   if @nursery.find(block.offset) is some(start) { return @nursery.total(start + index) }
@@ -266,20 +273,21 @@ pub fn Pool.totals(edit self) -> Totals {
     }
   }
 
-  claim result.next_serial == @next_serial
+  claim result.pool_id == @id and result.next_serial == @next_serial
   claim identical(self, Pool { ..was, region: @region, nursery: @nursery })
   claim every block: Block {
     if was.has(block) { @keeps(was, block) }
   }
 
   @move_out()
-  Totals { sums: Sums.new(@region, @space.size()), next_serial: @next_serial }
+  Totals { sums: Sums.new(@region, @space.size()), next_serial: @next_serial, pool_id: @id }
 }
 
 // Returns what `Pool.total` would have when these were worked out. It panics if the block is newer
 // than they are, since its words may have been another block's then.
 pub fn Totals.total(self, block: Block, index: Int = 0) -> i128 {
   require 0 <= index < block.size, block.serial < @next_serial
+  claim block.pool_id == @pool_id
   claim @sums.get(block.offset + index) == result
 
   @sums.at(block.at(index))
