@@ -1,7 +1,6 @@
 # Notes
 
 ## Open questions
-- **Should a pool refuse another pool's blocks and workers?** It doesn't, so that mistake breaks rule 5 silently: freeing another pool's counter frees this pool's at the same offset, and the next block overwrites it. A random id for each pool would catch it in `free`, `retire`, `copy_of` and the totals. But every program that imports the package would have to grant it `Random`, and `mine[block.at()]` would still be unchecked unless `mine` stopped being a plain slice.
 - **Is a counter's initial value counted once, or once for each worker?** A total is taken to be the plain sum of the copies. So if a counter starts at 5, each worker that joins adds 5 to its total, and retiring that worker doesn't take the 5 away. Replacing a worker 100 times adds 500.
 - **How is a table folded?** The spec only speaks of counters' totals. Here the caller picks a fold for each block, and it's a sum, word by word, unless they say otherwise.
 - **Should `total` follow a block's fold?** It's always a sum, so a `:max` block whose copies are 10 and 11 has a total of 21, which becomes 11 when one retires. The alternative is to give the fold of all the copies, and to panic for `:discard`.
@@ -15,6 +14,7 @@
 4. Retiring a worker leaves each counter's total exactly unchanged.
 5. My block is mine: no other block overlaps it, and it keeps its values while other blocks come and go and workers join.
 6. A call that's refused changes nothing.
+7. A pool never takes a block or a worker from a pool with a different id for one of its own.
 
 ## Other rules
 - The fullest chunk is the one with the fewest free words, and a tie goes to the oldest. Within it, a block takes the start of the first gap that holds it.

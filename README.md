@@ -30,7 +30,7 @@ Sizes count words, and a word is a 64-bit Int.
 
 | Call | What it does |
 |-|-|
-| `Pool.new(worker_count, options)` | Makes an empty pool. `Options` has `unit_words` (1,024 by default), which is also the largest block, and `max_chunks` (no limit by default). |
+| `Pool.new(worker_count, options)` | Makes an empty pool. `Options` has `unit_words` (1,024 by default), which is also the largest block, `max_chunks` (no limit by default) and `id` (any Int, and 0 by default). |
 | `pool.allocate(initial, on_retire)` | Returns a `Block`, whose copies all start as `initial`. `on_retire` is `:sum` (the default), `:min`, `:max`, `:bit_or` or `:discard`. It fails with `:empty`, `:too_large` or `:full`. |
 | `pool.free(block)` | Gives the block back. It takes the handle, so a double free or a use after free doesn't compile. |
 | `pool.run((rank, edit mine) => …)` | Runs all the workers at once, and returns their results. The closure can't do input or output, so read a batch first. |
@@ -43,8 +43,16 @@ Sizes count words, and a word is a 64-bit Int.
 | `pool.workers()`, `pool.rank_of(worker)` | Lists the workers, or finds one's position in that list. A retirement can change a rank, so keep the `Worker`. |
 | `pool.usage()` | Gives each chunk's free words and largest gap. |
 
-Two mistakes aren't caught, and silently give wrong values:
-- **Using a `Block`, a `Worker` or a `Totals` with another pool.** It's taken for whatever has the same number there, so `free` or `retire` can remove the wrong one.
+### Several pools
+**If a program has several pools, give each its own id,** as in `Pool.new(4, Options { id: 1 })`. A block or a worker is *foreign* to a pool, and to that pool's totals, if it came from a pool with a different id.
+- `free`, `copy_of` and both kinds of `total` panic for a foreign block, before they change anything.
+- For a foreign worker, `copy_of` panics and `rank_of` gives none. `retire` fails with `:unknown_worker` if either worker is foreign.
+- Workers of pools with different ids are never equal.
+
+### Mistakes that aren't caught
+These silently give wrong values:
+- **Mixing up pools that have the same id,** such as two with the default. They can't be told apart, so a handle is taken for whatever has the same number there, and `free` or `retire` can remove the wrong one.
+- **Using `at` or `copy_in` with another pool's `mine`.** They see no pool, so they're unchecked whatever the ids are.
 - **Keeping a position from `at` after its block is freed.** It then reaches whichever block takes that place.
 
 ## How it works
@@ -82,8 +90,9 @@ With a unit of millions of words, allocating and freeing a small block takes abo
 An update to a counter that's in the cache takes each worker 1.4 ns, against 2.5 ns if the copies are packed side by side. A call of `run` costs about 800 ns, so give it a batch of work.
 
 ## What's proved
-These hold for calls that return, and that are given the pool's own blocks and workers. Once a pool has been made to free another's block, nothing is proved of its copies.
+These hold for calls that return. Apart from the first, they're about a pool's own blocks and workers. Once a pool has been made to free a block of another with the same id, nothing is proved of its copies.
 
+- **Foreign handles.** A pool's id never changes, and its blocks, workers and totals carry it. `free`, `copy_of` and both kinds of `total` never return for a foreign block, since they check it on every call. A foreign worker is never one of the pool's, so it has no rank, `copy_of` never returns for it, and `retire` refuses it.
 - **Retiring.** `retire` keeps the total of every word of every `:sum` block. The survivor gets each block's fold of the two copies, and the other workers keep theirs. It succeeds exactly when it names two different workers of the pool and every sum fits in a word.
 - **Joining.** A new worker's copy of each block has the contents that the block was allocated with, and the other workers keep their values.
 - **Allocating.** A new block has its initial contents in every worker's copy. No two blocks overlap, and `allocate`, `free` and `totals` leave every other copy as it was, even as the pool grows.
@@ -106,8 +115,9 @@ The claims are on the calls in perworker.stet, and terms.stet defines their word
 ## What's checked at run time
 These panic, as tests/misuse.tests shows:
 - An index outside a block, in `at`, in either `total`, or on a copy.
-- `copy_of` for a worker who has retired.
+- A foreign block, in `free`, `copy_of` or either `total`.
+- `copy_of` for a worker who is foreign, or has retired.
 - Reading totals for a block that's newer than they are.
-- Freeing a block whose words aren't all in use in one unit. That catches some blocks of other pools, but not all.
+- Freeing a block whose words aren't all in use in one unit. That catches some blocks of other pools with the same id, but not all.
 
 The package's own indexes and sums are checked where they aren't proved. Indexing `mine` without `at` can reach the same worker's other blocks, but never another worker's.

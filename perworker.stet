@@ -30,8 +30,8 @@ pub data Options {
 }
 
 // The handle of an allocation, which finds every worker's copy of it. It can't be copied, and
-// `free` takes it, so a second free or a later use doesn't compile. Nothing ties it to one pool, so
-// use it only with the pool that it came from.
+// `free` takes it, so a second free or a later use doesn't compile. A pool with another id panics
+// if it's given one.
 pub unique type Block {
   offset: Size,
   pub readonly size: Size,
@@ -43,7 +43,7 @@ pub unique type Block {
   where offset <= 1 << 55 and 1 <= size <= 1 << 55
 
 // Identifies a worker of the pool that it came from. A retired worker's id is never used again.
-pub type Worker { id: Size }
+pub type Worker { id: Size, pool_id: Int }
 
 Worker is Equal
 
@@ -69,7 +69,7 @@ pub unique type Pool {
   requests: ProofOnly<SpecMap<Size, Request>> = proof_only(SpecMap()),
 }
   claim @members.size == @region.lane_count
-  claim every worker in @members { worker.id < @next_worker_id }
+  claim every worker in @members { worker.id < @next_worker_id and worker.pool_id == @id }
   // As claims on the type, the terms of `is_valid` would have to be proved again by each program
   // that writes to a copy. `free` has its own claim, and laws.stet has one for `copy_of`.
   claim every pub method except [free, copy_of] {
@@ -114,7 +114,7 @@ pub fn Pool.new(worker_count: Size, options: Options = Options {}) -> Pool {
 
   Pool {
     id: options.id,
-    members: Set.of(List.filled_by(worker_count, id => Worker { id })),
+    members: Set.of(List.filled_by(worker_count, id => Worker { id, pool_id: options.id })),
     next_worker_id: worker_count,
     max_chunks: options.max_chunks,
     space: Space.new(options.unit_words),
@@ -206,6 +206,7 @@ pub fn Pool.free(edit self, take block: Block) {
     }
   }
 
+  block.check_pool(@id)
   @requests = proof_only(@requests.without(block.offset))
   @space.release(block.offset, block.size)
   @nursery.forget(block.offset)
@@ -214,8 +215,9 @@ pub fn Pool.free(edit self, take block: Block) {
 }
 
 // Returns a worker's copy of a block, which can be changed in place. It panics if the worker has
-// retired.
+// retired, or is from another pool.
 pub fn Pool.copy_of(self, block: Block, worker: Worker) -> edit [Int] {
+  block.check_pool(@id)
   rank = @rank_of(worker) else panic("the worker isn't in the pool")
   if edit @nursery.copy_of(block.offset, rank) is some(words) { return words[..block.size] }
   copy_in(edit @region.lane(rank), block)
@@ -253,6 +255,7 @@ pub fn Pool.total(self, block: Block, index: Int = 0) -> i128 {
   claim block.pool_id == @id
   claim if @is_valid() { result == @sum_of_copies(block, index) }
 
+  block.check_pool(@id)
   if @nursery.find(block.offset) is some(start) { return @nursery.total(start + index) }
 
   // Whoever reads a table's first word is likely to go on to the rest.
@@ -290,6 +293,7 @@ pub fn Totals.total(self, block: Block, index: Int = 0) -> i128 {
   claim block.pool_id == @pool_id
   claim @sums.get(block.offset + index) == result
 
+  block.check_pool(@pool_id)
   @sums.at(block.at(index))
 }
 
@@ -319,7 +323,7 @@ pub fn Pool.join(edit self) -> ignorable Worker {
   }
 
   @move_out()
-  worker = Worker { id: @next_worker_id }
+  worker = Worker { id: @next_worker_id, pool_id: @id }
   @next_worker_id += 1
   @region.add_lane(@template)
   @members.add(worker)
@@ -387,7 +391,7 @@ pub fn Pool.retire(edit self, worker: Worker, survivor: Worker) fails RetireErro
 // Returns the workers, in order of rank.
 pub fn Pool.workers(self) -> List<Worker> { @members.keys() }
 
-// Returns a worker's position in `workers()`, or none if it has retired.
+// Returns a worker's position in `workers()`, or none if it has retired or is from another pool.
 pub fn Pool.rank_of(self, worker: Worker) -> Size? {
   claim if result is some(rank) {
     @workers().get(rank) == worker
@@ -410,6 +414,11 @@ pub fn Pool.usage(self) -> List<ChunkUsage> {
   @space.chunks.map(chunk => {
     ChunkUsage { free_words: chunk.free_words, largest_gap: chunk.largest_gap }
   })
+}
+
+// A foreign block's offset would lead to some other block's words.
+fn Block.check_pool(self, pool_id: Int) {
+  if @pool_id != pool_id { panic("the block is from another pool") }
 }
 
 // Puts every copy in the region.

@@ -7,7 +7,7 @@ spec data Request { initial: List<Int>, fold: Fold }
 
 // Whether the pool is valid, and this is one of its live blocks.
 spec fn Pool.has(self, block: Block) -> Bool {
-  @is_valid() and @requests.get(block.offset)?.initial.size == block.size
+  @is_valid() and block.pool_id == @id and @requests.get(block.offset)?.initial.size == block.size
 }
 
 spec fn Pool.request_for(self, block: Block) -> Request {
@@ -60,7 +60,7 @@ spec fn Pool.has_folded(self, was: Pool, block: Block, from: Int, into: Int) -> 
   }
 }
 
-// Every pool is valid, unless it has been made to free a block of another's.
+// Every pool is valid, unless it has been made to free a block of another with the same id.
 spec fn Pool.is_valid(self) -> Bool {
   @nursery.serves(@region)
     and @folds.size == @space.end()

@@ -77,7 +77,7 @@ test "totals panic for a block that's newer than they are, even in a freed one's
   expect pool.totals().total(newer) == 0
 }
 
-test "freeing another pool's block panics if its words are free here, or run past a unit" {
+test "with equal ids, freeing another pool's block panics if its words are free or pass a unit" {
   (own_size, other_size) = each((3, 3), (2, 3), (4, 5))
   did_panic = panics(() => {
     var pool = Pool.new(1, Options { unit_words: 4 }), other = Pool.new(1)
