@@ -2,6 +2,22 @@ fn Pool.copies(self, block: Block) -> List<List<Int>> {
   @workers().map(worker => @copy_of(block, worker).list())
 }
 
+// Gives each worker's copy of a one-word block a value, in order of rank.
+fn Pool.set_copies(edit self, block: Block, values: [Int]) {
+  for rank, worker in @workers() { @copy_of(block, worker)[0] = values[rank] }
+}
+
+// Checks every word of these blocks, in both ways of reading totals.
+fn Pool.expect_totals(edit self, blocks: [Block], expected: [i128]) {
+  expect each_word(blocks, (block, index) => @total(block, index)) == expected
+  totals = @totals()
+  expect each_word(blocks, (block, index) => totals.total(block, index)) == expected
+}
+
+fn each_word(blocks: [Block], total: fn(Block, Int) -> i128) -> List<i128> {
+  blocks.flat_map(block => List.filled_by(block.size, index => total(block, index)))
+}
+
 test "each worker has its own copy, which starts with the initial contents" {
   var pool = Pool.new(3)
   block = pool.allocate([1, 2])
@@ -205,4 +221,93 @@ test "a retired worker isn't mistaken for the one that replaces it" {
   expect pool.retire(retired, survivor: first) fails :unknown_worker
   expect pool.retire(first, survivor: retired) fails :unknown_worker
   expect pool.copies(counter) == [[9], [0]]
+}
+
+test "a total follows its block's fold, and a retirement only changes a :discard block's" {
+  var pool = Pool.new(3)
+  blocks = [Fold.max, :min, :bit_or, :discard].map(kind => pool.allocate([0], kind))
+  for n, values in [[50, 70, 20], [9, 4, Int.max_value()], [1, 5, 4], [3, 4, 5]] {
+    pool.set_copies(blocks[n], values)
+  }
+
+  pool.expect_totals(blocks, [70, 4, 5, 12])
+  pool.retire(pool.workers()[1], survivor: pool.workers()[0])
+  pool.expect_totals(blocks, [70, 4, 5, 8])
+}
+
+test "a table's totals are folded word by word, and can be negative" {
+  var pool = Pool.new(2)
+  blocks = [pool.allocate([-100, -100], :max)]
+  pool.copy_of(blocks[0], pool.workers()[0]).copy_from([-7, -100])
+  pool.copy_of(blocks[0], pool.workers()[1]).copy_from([-9, -3])
+  pool.expect_totals(blocks, [-7, -3])
+  pool.join()
+  pool.expect_totals(blocks, [-7, -3])
+}
+
+test "a total follows the fold of a block that's still in the nursery" {
+  var pool = Pool.new(16)
+  blocks = [Fold.min, :max].map(kind => pool.allocate([0], kind))
+  for block in blocks {
+    pool.copy_of(block, pool.workers()[3])[0] = -5
+    pool.copy_of(block, pool.workers()[15])[0] = 8
+    expect pool.nursery.find(block.offset) is not none
+  }
+
+  pool.expect_totals(blocks, [-5, 8])
+}
+
+test "the zeros in a lane of the nursery that has no worker aren't part of a total" {
+  var pool = Pool.new(8)
+  pool.free(pool.allocate([0]))
+  pool.retire(pool.workers()[7], survivor: pool.workers()[0])
+  blocks = [Fold.min, :max].map(kind => pool.allocate([0], kind))
+  pool.set_copies(blocks[0], [4; 7])
+  pool.set_copies(blocks[1], [-4; 7])
+  expect blocks.all(block => pool.nursery.find(block.offset) is not none)
+  pool.expect_totals(blocks, [4, -4])
+}
+
+test "with no workers, a sum is 0 and any other total is the initial word" {
+  var pool = Pool.new(0)
+  blocks = [Fold.sum, :min, :max, :bit_or, :discard].map(kind => pool.allocate([7, -2], kind))
+  pool.expect_totals(blocks, [0, 0, 7, -2, 7, -2, 7, -2, 0, 0])
+  pool.expect_totals([pool.allocate([0], :min)], [0])
+}
+
+test "each join adds a counter's initial value to its total, but doesn't change a minimum" {
+  var pool = Pool.new(0)
+  blocks = [pool.allocate([7], :min), pool.allocate([5])]
+  pool.expect_totals(blocks, [7, 0])
+  first = pool.join()
+  pool.expect_totals(blocks, [7, 5])
+  second = pool.join()
+  pool.expect_totals(blocks, [7, 10])
+  pool.retire(second, survivor: first)
+  pool.expect_totals(blocks, [7, 10])
+}
+
+test "a block doesn't inherit the fold of the one whose place it takes" {
+  var pool = Pool.new(3)
+  var blocks = List.filled_by(1, _ => pool.allocate([2], :max))
+  pool.expect_totals(blocks, [2])
+  pool.free(blocks.remove(0))
+  blocks.push(pool.allocate([2]))
+  expect blocks[0].offset == 0
+  pool.expect_totals(blocks, [6])
+}
+
+test "a maximum is still right beside a sum that's too large for a word" {
+  var pool = Pool.new(2)
+  blocks = [pool.allocate([Int.max_value()]), pool.allocate([0], :max)]
+  pool.set_copies(blocks[1], [3, 9])
+  pool.expect_totals(blocks, [18446744073709551614, 9])
+}
+
+test "a minimum that starts at the largest Int doesn't widen the totals, even once it's freed" {
+  var pool = Pool.new(3)
+  least = pool.allocate([Int.max_value()], :min)
+  expect pool.totals().sums is :narrow(_)
+  pool.free(least)
+  expect pool.totals().sums is :narrow(_)
 }
