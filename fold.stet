@@ -95,7 +95,16 @@ fn Fold.apply(self, survivor: Int, retiring: Int) -> Int {
   }
 }
 
-// What a survivor's word should become. This is only for claims.
+// The definitions below are only for claims.
+
+// A proof's numbers have no limit, but `|` only has its usual laws for those that fit in a word.
+pub spec fn is_word(number: Int) -> Bool { Int.min_value() <= number <= Int.max_value() }
+
+pub spec fn are_words(numbers: [Int]) -> Bool {
+  every number in numbers { is_word(number) }
+}
+
+// What a survivor's word should become.
 pub spec fn Fold.folded(self, survivor: Int, retiring: Int) -> Int {
   match self {
     :sum => survivor + retiring
@@ -104,4 +113,37 @@ pub spec fn Fold.folded(self, survivor: Int, retiring: Int) -> Int {
     :bit_or => survivor | retiring
     :discard => survivor
   }
+}
+
+// What a word's total should be, given the present workers' copies of it.
+pub spec fn Fold.total(self, copies: [Int], initial: Int) -> Int {
+  if self is :sum | :discard { return copies.sum() }
+  if copies.is_empty() { initial } else { @merged(copies) }
+}
+
+// What the first copy would become if each of the others were folded into it.
+pub spec fn Fold.merged(self, copies: [Int]) -> Int {
+  claim if self is not :sum and are_words(copies) { is_word(result) }
+
+  last = copies.last() else return 0
+  if copies.size == 1 { last } else { @folded(@merged(copies[..copies.size - 1]), last) }
+}
+
+// The total of a :min or a :max block is one of the copies, and none goes beyond it.
+pub proof fn extremes_were_seen(copies: [Int], initial: Int) {
+  require not copies.is_empty()
+
+  spec least = Fold.min.total(copies, initial)
+  spec greatest = Fold.max.total(copies, initial)
+  claim copies.has(least) and copies.has(greatest)
+  claim every word in copies { least <= word <= greatest }
+}
+
+// The total of a :bit_or block has just the bits that some copy has.
+pub proof fn bits_were_seen(copies: [Int], initial: Int, mask: Int) {
+  require not copies.is_empty(), are_words(copies), is_word(mask)
+  claim ((Fold.bit_or.total(copies, initial) & mask) == 0)
+    == every word in copies { (word & mask) == 0 }
+
+  if copies.size > 1 { bits_were_seen(copies[..copies.size - 1], initial, mask) }
 }

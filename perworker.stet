@@ -253,7 +253,7 @@ pub fn copy_in(mine: [Int], block: Block) -> edit [Int] {
 pub fn Pool.total(self, block: Block, index: Int = 0) -> i128 {
   require 0 <= index < block.size
   claim block.pool_id == @id
-  claim if @is_valid() { result == @sum_of_copies(block, index) }
+  claim if @has(block) { result == @total_of(block, index) }
 
   block.check_pool(@id)
   if @nursery.find(block.offset) is some(start) { return @nursery.total(start + index) }
@@ -271,7 +271,7 @@ pub fn Pool.totals(edit self) -> Totals {
   claim every block: Block {
     if was.has(block) {
       every index in 0..block.size {
-        result.sums.get(block.offset + index) == was.sum_of_copies(block, index)
+        result.sums.get(block.offset + index) == was.total_of(block, index)
       }
     }
   }
@@ -337,12 +337,10 @@ pub fn Pool.retire(edit self, worker: Worker, survivor: Worker) fails RetireErro
   spec from = was.rank_of(worker) else -1
   spec into = was.rank_of(survivor) else -1
 
-  // Every counter keeps its total.
+  // Every word keeps its total, unless the worker's copy is to be discarded.
   claim every block: Block {
-    if was.has(block) and was.request_for(block).fold is :sum {
-      every index in 0..block.size {
-        @sum_of_copies(block, index) == was.sum_of_copies(block, index)
-      }
+    if was.has(block) and was.request_for(block).fold is not :discard {
+      every index in 0..block.size { @total_of(block, index) == was.total_of(block, index) }
     }
   }
 
@@ -382,7 +380,7 @@ pub fn Pool.retire(edit self, worker: Worker, survivor: Worker) fails RetireErro
     if was.has(block) {
       every index in 0..block.size {
         @folds.get(block.offset + index) == was.request_for(block).fold
-          and @sum_of_copies(block, index) == @region.column(block.offset + index).sum()
+          and @column(block, index) == @region.column(block.offset + index)
       }
     }
   }
@@ -436,7 +434,7 @@ fn Pool.move_out(edit self) {
   claim every block: Block {
     if (old self).has(block) {
       every index in 0..block.size {
-        @region.column(block.offset + index).sum() == (old self).sum_of_copies(block, index)
+        @region.column(block.offset + index) == (old self).column(block, index)
       }
     }
   }

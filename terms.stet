@@ -27,8 +27,15 @@ spec fn Pool.words(self, block: Block, rank: Int) -> [Int] {
   range_list(0, block.size).map(index => @word(block, rank, index))
 }
 
-spec fn Pool.sum_of_copies(self, block: Block, index: Int) -> Int {
-  range_list(0, @members.size).sum(rank => @word(block, rank, index))
+// One word of every worker's copy of a block.
+spec fn Pool.column(self, block: Block, index: Int) -> [Int] {
+  range_list(0, @members.size).map(rank => @word(block, rank, index))
+}
+
+// What a word's total should be, by the fold and the contents that its block was allocated with.
+spec fn Pool.total_of(self, block: Block, index: Int) -> Int {
+  request = @request_for(block)
+  request.fold.total(@column(block, index), request.initial.get(index) else 0)
 }
 
 // Whether each worker that the pool had still has the same words in its copy of a block.

@@ -97,13 +97,23 @@ fn World.retire(edit self) {
     return
   }
 
+  totals = @lasting_totals()
   @pool.retire(leaving, survivor)
+  expect @lasting_totals() == totals
   for n, words in folded {
     @blocks[n].copies[survivor] = words.map(word => Int(word))
     @blocks[n].copies.swap_remove(leaving)
   }
 
   @workers.remove(0)
+}
+
+// Returns the totals that no retirement may change.
+fn World.lasting_totals(self) -> List<i128> {
+  @blocks.flat_map(tracked => {
+    size = if tracked.fold is :discard { 0 } else { tracked.initial.size }
+    List.filled_by(size, index => @pool.total(tracked.block, index))
+  })
 }
 
 fn Tracked.folded(self, leaving: Worker, survivor: Worker) -> List<i128> {
@@ -118,6 +128,20 @@ fn Tracked.folded(self, leaving: Worker, survivor: Worker) -> List<i128> {
       :discard => i128(kept)
     }
   })
+}
+
+fn Tracked.total(self, index: Int) -> i128 {
+  words = @copies.values().map(words => words[index])
+  match @fold {
+    :sum | :discard => words.sum(word => i128(word))
+    :min => words.min() else @initial[index]
+    :max => words.max() else @initial[index]
+    :bit_or => {
+      var bits = if words.is_empty() { @initial[index] } else { 0 }
+      for word in words { bits |= word }
+      bits
+    }
+  }
 }
 
 // `compare` then checks each `total` against the model.
@@ -137,13 +161,10 @@ fn World.compare(self) {
 
   for tracked in @blocks {
     expect tracked.block.at() == tracked.offset
-    var totals = List.filled(tracked.initial.size, i128(0))
-    for worker, words in tracked.copies {
-      expect @pool.copy_of(tracked.block, worker) == words
-      for index, word in words { totals[index] += word }
+    for worker, words in tracked.copies { expect @pool.copy_of(tracked.block, worker) == words }
+    for index in 0..tracked.initial.size {
+      expect @pool.total(tracked.block, index) == tracked.total(index)
     }
-
-    for index, total in totals { expect @pool.total(tracked.block, index) == total }
   }
 }
 
