@@ -3,7 +3,6 @@
 ## Open questions
 - **Is a counter's initial value counted once, or once for each worker?** A total is taken to be the plain sum of the copies. So if a counter starts at 5, each worker that joins adds 5 to its total, and retiring that worker doesn't take the 5 away. Replacing a worker 100 times adds 500.
 - **How is a table folded?** The spec only speaks of counters' totals. Here the caller picks a fold for each block, and it's a sum, word by word, unless they say otherwise.
-- **Should `total` follow a block's fold?** It's always a sum, so a `:max` block whose copies are 10 and 11 has a total of 21, which becomes 11 when one retires. The alternative is to give the fold of all the copies, and to panic for `:discard`.
 - **What if a survivor can't hold a sum?** The retirement is refused, since wrapping or clamping would change the total.
 - **What do totals give for a block that's newer than they are?** They panic. Zero would be wrong for a block with other initial contents, and would hide the mistake.
 
@@ -11,7 +10,7 @@
 1. Two workers' copies never share a cache line.
 2. A worker that has just joined sees every block's initial contents, and a new block has them in every worker's copy.
 3. A request goes to the fullest chunk that fits it.
-4. Retiring a worker leaves each counter's total exactly unchanged.
+4. Retiring a worker leaves the total of every word of every block exactly unchanged, unless the block is `:discard`.
 5. My block is mine: no other block overlaps it, and it keeps its values while other blocks come and go and workers join.
 6. A call that's refused changes nothing.
 7. A pool never takes a block or a worker from a pool with a different id for one of its own.

@@ -36,12 +36,24 @@ Sizes count words, and a word is a 64-bit Int.
 | `pool.run((rank, edit mine) => …)` | Runs all the workers at once, and returns their results. The closure can't do input or output, so read a batch first. |
 | `mine[block.at(index)]`, `copy_in(edit mine, block)` | In `run`, finds one word of the worker's own copy, or all of it. |
 | `pool.copy_of(block, worker)` | Between runs, finds any worker's copy, to read or change. |
-| `pool.total(block, index)` | Adds up one word of all the copies, exactly, as an i128. It's a sum even for a `:min` or `:max` block, so read those with `copy_of`. |
-| `pool.totals()` | Adds up every word of every block at once, on several threads, for a report on the whole pool. Read the result with `.total(block, index)`, which panics for a block that was allocated after the call. It takes as much memory as one worker's copies. If any sum overflows a word, as with a `:min` block that starts at the largest Int, it takes twice that, and three times during the call. |
+| `pool.total(block, index)` | Gives one word's total by the block's fold, exactly, as an i128. |
+| `pool.totals()` | Works out the total of every word of every block at once, on several threads, for a report on the whole pool. Read the result with `.total(block, index)`, which panics for a block that was allocated after the call. It takes as much memory as one worker's copies. If a sum in a `:sum` or `:discard` block overflows a word, it takes twice that, and three times during the call. |
 | `pool.join()` | Adds a `Worker`, who sees every block's initial contents. |
 | `pool.retire(worker, survivor)` | Folds one worker's copies into another's. It fails with `:unknown_worker`, `:same_worker` or `:overflow`. |
 | `pool.workers()`, `pool.rank_of(worker)` | Lists the workers, or finds one's position in that list. A retirement can change a rank, so keep the `Worker`. |
 | `pool.usage()` | Gives each chunk's free words and largest gap. |
+
+### Totals
+A total follows its block's fold, word by word.
+
+| Fold | The total of the present workers' copies | With no workers |
+|-|-|-|
+| `:sum`, `:discard` | Their exact sum | 0 |
+| `:min` | The least | The block's initial word |
+| `:max` | The greatest | The block's initial word |
+| `:bit_or` | Their bitwise or | The block's initial word |
+
+Retiring a worker changes no total, apart from a `:discard` block's, which loses that worker's copy.
 
 ### Several pools
 **If a program has several pools, give each its own id,** as in `Pool.new(4, Options { id: 1 })`. A block or a worker is *foreign* to a pool, and to that pool's totals, if it came from a pool with a different id.
@@ -93,12 +105,12 @@ An update to a counter that's in the cache takes each worker 1.4 ns, against 2.5
 These hold for calls that return. Apart from the first, they're about a pool's own blocks and workers. Once a pool has been made to free a block of another with the same id, nothing is proved of its copies.
 
 - **Foreign handles.** A pool's id never changes, and its blocks, workers and totals carry it. `free`, `copy_of` and both kinds of `total` never return for a foreign block, since they check it on every call. A foreign worker is never one of the pool's, so it has no rank, `copy_of` never returns for it, and `retire` refuses it.
-- **Retiring.** `retire` keeps the total of every word of every `:sum` block. The survivor gets each block's fold of the two copies, and the other workers keep theirs. It succeeds exactly when it names two different workers of the pool and every sum fits in a word.
+- **Retiring.** `retire` keeps the total of every word of every block that isn't `:discard`. The survivor gets each block's fold of the two copies, and the other workers keep theirs. It succeeds exactly when it names two different workers of the pool and every sum fits in a word.
 - **Joining.** A new worker's copy of each block has the contents that the block was allocated with, and the other workers keep their values.
 - **Allocating.** A new block has its initial contents in every worker's copy. No two blocks overlap, and `allocate`, `free` and `totals` leave every other copy as it was, even as the pool grows.
 - **Placement.** A request goes to the first gap that holds it in the fullest chunk that has one, and a tie goes to the oldest chunk. That's so for each way of finding a chunk. A chunk is added only if none fits, and `:full` is only given if the pool also has `max_chunks`. `free` gives back just the block's words. Each chunk's hints, which `usage` reports, are exact.
 - **Refusals.** A refused `allocate` or `retire` changes nothing. After an `:overflow` a copy may have moved out of the nursery, with the same values.
-- **Totals.** `total` is the exact sum of the workers' copies, and `totals` gives the sums that they had at the call.
+- **Totals.** For every fold, and with or without workers, `total` is what the table of totals says, and `totals` gives what `total` would have at the call. A minimum or a maximum is one of the copies, and a `:bit_or` has just their bits.
 - **Private copies.** `copy_of` gives the worker's own copy, and a write there changes no other. In `run`, a worker finds its own copy of every block, and what it writes over `mine` becomes its own lane. Those are proved of two closures, one that reads all of `mine` and one that overwrites it (laws.stet). Other closures are only tested.
 - **Cache lines.** Different workers' lanes never share a line of 64 or 128 bytes with each other or with what's around them, in the region or the nursery, however those are aligned.
 
@@ -108,6 +120,7 @@ The claims are on the calls in perworker.stet, and terms.stet defines their word
 - That proper calls return, with no panic or endless loop.
 - That a `run` keeps the words that a worker doesn't write, even if it fails. Random histories of every call are compared with a plain model (tests/model.tests).
 - No update is lost on real threads, with 20,000 blocks (test/threads.stet), or under the streaming service's load (test/streams.sh).
+- Only a `:sum` or `:discard` block can make `totals` take extra memory, and no longer once it's freed (totals.tests, perworker.tests).
 - A large unit doesn't make `allocate` and `free` much slower for small blocks (test/large_units.stet).
 - A second `free` of a block, or a use of its handle after the first, doesn't compile (test/misuse.sh).
 - A program that imports the package doesn't have to prove any of its claims (test/importer.sh).

@@ -1,4 +1,6 @@
-// How a retiring worker's values are combined with a survivor's, word by word.
+// How workers' values are combined, word by word, for a total or when one retires.
+
+part proofs/fold
 
 import parallel
 
@@ -10,7 +12,10 @@ pub type Fold =
   | min
   | max
   | bit_or   // For sets of flags, and Bloom filters.
-  | discard  // For scratch space. The survivor keeps its own values.
+  | discard  // For scratch space. The survivor keeps its own values, and a total is a sum.
+
+// Whether a total is the sum of the copies. Only a sum can be too large for a word.
+pub inline fn Fold.has_summed_total(self) -> Bool { self is :sum | :discard }
 
 // Folds `retiring` into `survivor`. If a sum wouldn't fit in a word, it changes nothing and returns
 // false.
@@ -85,7 +90,7 @@ fn fold_piece(folds: [Fold], edit survivor: [Int], retiring: [Int]) {
   }
 }
 
-fn Fold.apply(self, survivor: Int, retiring: Int) -> Int {
+pub fn Fold.apply(self, survivor: Int, retiring: Int) -> Int {
   match self {
     :sum => survivor + retiring
     :min => min(survivor, retiring)
@@ -117,8 +122,12 @@ pub spec fn Fold.folded(self, survivor: Int, retiring: Int) -> Int {
 
 // What a word's total should be, given the present workers' copies of it.
 pub spec fn Fold.total(self, copies: [Int], initial: Int) -> Int {
-  if self is :sum | :discard { return copies.sum() }
-  if copies.is_empty() { initial } else { @merged(copies) }
+  if copies.is_empty() and self is :min | :max | :bit_or { initial } else { @combined(copies) }
+}
+
+// The total of one or more copies.
+pub spec fn Fold.combined(self, copies: [Int]) -> Int {
+  if self is :sum | :discard { copies.sum() } else { @merged(copies) }
 }
 
 // What the first copy would become if each of the others were folded into it.
@@ -145,5 +154,14 @@ pub proof fn bits_were_seen(copies: [Int], initial: Int, mask: Int) {
   claim ((Fold.bit_or.total(copies, initial) & mask) == 0)
     == every word in copies { (word & mask) == 0 }
 
-  if copies.size > 1 { bits_were_seen(copies[..copies.size - 1], initial, mask) }
+  if copies.size > 1 {
+    (earlier, last) = (copies[..copies.size - 1], copies[copies.size - 1])
+    bits_were_seen(earlier, initial, mask)
+    or_has_bits_of_both(Fold.bit_or.merged(earlier), last, mask)
+  }
+}
+
+proof fn or_has_bits_of_both(a: Int, b: Int, mask: Int) {
+  require is_word(a), is_word(b), is_word(mask)
+  claim (((a | b) & mask) == 0) == ((a & mask) == 0 and (b & mask) == 0)
 }

@@ -4,6 +4,7 @@
 // worker. Here there's nothing to write, since unused words are always zero. They're seldom written
 // later either, and pages that are only read take no memory.
 
+import ./fold { Fold }
 import ./region { Region, line_words }
 
 // These keep the slots in the cache. When the nursery is full, its blocks are moved out early.
@@ -90,16 +91,14 @@ pub fn Nursery.copy_of(self, offset: Size, number: Size) -> edit [Int]? {
   @region.lane(number)[slot.start..slot.start + slot.size]
 }
 
-// Adds up the workers' words at one position. The other lanes add nothing.
-pub fn Nursery.total(self, position: Size) -> i128 {
+// Returns the total of the workers' words at one position. It leaves out any other lanes, whose
+// zeros could pass for a minimum or a maximum.
+pub fn Nursery.total(self, position: Size, kind: Fold, worker_count: Size) -> i128 {
   claim 0 <= position < @region.lane_size
-  claim every count in 0..=@region.lane_count {
-    if every number in count..@region.lane_count { @is_zero(number) } {
-      result == range_list(0, count).sum(number => @region.word(number, position))
-    }
-  }
+  claim result
+    == kind.combined(range_list(0, worker_count).map(number => @region.word(number, position)))
 
-  @region.total(position)
+  @region.total(position, kind, worker_count)
 }
 
 // Moves every block to its offset in `home`, which has to be done before that gains or loses a

@@ -25,7 +25,10 @@ test "it leaves the same words as writing them at once" (seed: u32, lanes: u8) {
     plain.lane(number)[offset + index] = word
     if nursery.find(offset) is some(start) {
       (try nursery.copy_of(offset, number))[index] = word
-      expect nursery.total(start + index) == plain.total(offset + index)
+      for kind in Fold.all {
+        expect nursery.total(start + index, kind, lane_count)
+          == plain.total(offset + index, kind, lane_count)
+      }
     } else {
       home.lane(number)[offset + index] = word
     }
@@ -45,6 +48,7 @@ test "blocks are moved out when there are too many of them" {
   for offset in 0..max_blocks { expect nursery.admit(edit home, offset, 1) }
   (try nursery.copy_of(0, 3))[0] = 5
   expect nursery.admit(edit home, max_blocks, 1)
-  expect nursery.find(0) is none and home.total(0) == 5 and home.total(max_blocks - 1) == 0
-  expect nursery.find(max_blocks) == 0 and nursery.total(0) == 0
+  expect nursery.find(0) is none
+  expect home.total(0, :sum, 4) == 5 and home.total(max_blocks - 1, :sum, 4) == 0
+  expect nursery.find(max_blocks) == 0 and nursery.total(0, :sum, 4) == 0
 }

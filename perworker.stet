@@ -16,6 +16,10 @@ import ./totals { Sums }
 // With fewer workers than this, it's quicker to write a new block's copies at once.
 const min_nursery_workers = 6
 
+// A free word keeps whatever was left in it. This fold can't overflow, so that neither holds up a
+// retirement nor makes totals take more memory.
+const free_fold = Fold.bit_or
+
 pub type Fold = fold.Fold
 pub type UnitWords = space.UnitWords
 
@@ -62,7 +66,7 @@ pub unique type Pool {
   // What a new worker's lane starts as. It has each block's initial contents at the block's offset.
   // Every word past its end is zero, so it's empty while all blocks start as zeros.
   template: List<Int> = [],
-  // Each word's fold. A free word's is :discard, so what's left in it can't hold up a retirement.
+  // Each word's fold, which is `free_fold` if it's in no block.
   folds: List<Fold> = [],
   freed_since_widening: i128 = 0,
   // What each live block was allocated with, by its offset.
@@ -124,7 +128,7 @@ pub fn Pool.new(worker_count: Size, options: Options = Options {}) -> Pool {
 
 // Reserves a block in the fullest chunk that fits it, and starts every worker's copy as `initial`.
 // A chunk is added only if none fits. A counter is a block of one word, as in `allocate([0])`.
-// `on_retire` says how a retiring worker's copy is folded into its survivor's.
+// `on_retire` says how a retiring worker's copy is folded into its survivor's, and what a total is.
 pub fn Pool.allocate(edit self, initial: [Int], on_retire: Fold = :sum) -> Block
     fails AllocateError {
   spec space = old @space
@@ -210,7 +214,7 @@ pub fn Pool.free(edit self, take block: Block) {
   @requests = proof_only(@requests.without(block.offset))
   @space.release(block.offset, block.size)
   @nursery.forget(block.offset)
-  set_folds(edit @folds, block.offset, block.size, :discard)
+  set_folds(edit @folds, block.offset, block.size, free_fold)
   @freed_since_widening += block.size
 }
 
@@ -249,18 +253,24 @@ pub fn copy_in(mine: [Int], block: Block) -> edit [Int] {
   mine[block.offset..block.offset + block.size]
 }
 
-// Returns the exact sum of all the workers' copies of a counter, or of one word of a table.
+// Returns the total of a counter, or of one word of a table. For `:sum` and `:discard`, that's the
+// exact sum of the workers' copies. For the other folds it's the least, the greatest or the bitwise
+// or of them, or the block's initial word if there are no workers.
 pub fn Pool.total(self, block: Block, index: Int = 0) -> i128 {
   require 0 <= index < block.size
   claim block.pool_id == @id
   claim if @has(block) { result == @total_of(block, index) }
 
   block.check_pool(@id)
-  if @nursery.find(block.offset) is some(start) { return @nursery.total(start + index) }
+  offset = block.at(index)
+  if @members.is_empty() { return @total_without_workers(offset) }
+  if @nursery.find(block.offset) is some(start) {
+    return @nursery.total(start + index, @folds[offset], @members.size)
+  }
 
   // Whoever reads a table's first word is likely to go on to the rest.
   if index == 0 and block.size > 1 { @region.prefetch(block.offset, block.size) }
-  @region.total(block.offset + index)
+  @region.total(offset, @folds[offset], @members.size)
 }
 
 // Works out the total of every word of every block, on several threads. For a report on most of a
@@ -283,7 +293,13 @@ pub fn Pool.totals(edit self) -> Totals {
   }
 
   @move_out()
-  Totals { sums: Sums.new(@region, @space.size()), next_serial: @next_serial, pool_id: @id }
+  sums = if @members.is_empty() {
+    Sums.narrow(List.filled_by(@folds.size, offset => @total_without_workers(offset)))
+  } else {
+    Sums.new(@region, @folds)
+  }
+
+  Totals { sums, next_serial: @next_serial, pool_id: @id }
 }
 
 // Returns what `Pool.total` would have when these were worked out. It panics if the block is newer
@@ -419,6 +435,10 @@ fn Block.check_pool(self, pool_id: Int) {
   if @pool_id != pool_id { panic("the block is from another pool") }
 }
 
+fn Pool.total_without_workers(self, offset: Size) -> Int {
+  if @folds[offset].has_summed_total() { 0 } else { @template.get(offset) else 0 }
+}
+
 // Puts every copy in the region.
 fn Pool.move_out(edit self) {
   claim if (old self).is_valid() { @is_valid() and @nursery.is_clear() }
@@ -539,5 +559,5 @@ fn Pool.add_chunk(edit self) fails AllocateError {
   }
 
   @space.add_chunk()
-  @folds.grow_to(@space.size(), :discard)
+  @folds.grow_to(@space.size(), free_fold)
 }

@@ -311,3 +311,9 @@ test "a minimum that starts at the largest Int doesn't widen the totals, even on
   pool.free(least)
   expect pool.totals().sums is :narrow(_)
 }
+
+test "what a freed block leaves behind doesn't widen the totals" {
+  var pool = Pool.new(3)
+  pool.free(pool.allocate([Int.max_value()], each(Fold.all)))
+  expect pool.totals().sums is :narrow(_)
+}

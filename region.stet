@@ -9,7 +9,7 @@
 // lane, so that a thread can be lent all of its own copies, and no others, as one slice.
 
 import parallel
-import ./fold { Fold, fold_words, piece_words }
+import ./fold { Fold, fold_words, piece_words, retiring_keeps_total }
 
 // This is 128 bytes, which covers processors with lines of that size, and those that fetch lines of
 // 64 in pairs. A list's alignment can't be chosen, so lanes are kept a whole line apart, from each
@@ -43,19 +43,41 @@ pub fn Region.lane(self, number: Size) -> edit [Int] {
   @words[start..start + @lane_size]
 }
 
-// Adds up the words at one offset of every lane.
-pub fn Region.total(self, offset: Size) -> i128 {
-  require offset < @lane_size
-  claim result == @column(offset).sum()
+// Returns the total of the words at one offset of the first `count` lanes.
+pub inline fn Region.total(self, offset: Size, kind: Fold, count: Size) -> i128 {
+  require offset < @lane_size, 1 <= count <= @lane_count
+  claim result == kind.combined(@column(offset)[..count])
+
+  if kind.has_summed_total() { @sum(offset, count) } else { @merged(offset, kind, count) }
+}
+
+inline fn Region.sum(self, offset: Size, count: Size) -> i128 {
+  require offset < @lane_size, count <= @lane_count
+  claim result == @column(offset)[..count].sum()
 
   var total = i128(0)
-  for number in 0..@lane_count {
+  for number in 0..count {
     invariant total == @column(offset)[..number].sum()
 
     total += @lane(number)[offset]
   }
 
   total
+}
+
+// Does `total` for a fold whose total isn't a sum, and so fits in a word.
+pub fn Region.merged(self, offset: Size, kind: Fold, count: Size) -> Int {
+  require offset < @lane_size, 1 <= count <= @lane_count, not kind.has_summed_total()
+  claim result == kind.merged(@column(offset)[..count])
+
+  var merged = @lane(0)[offset]
+  for number in 1..count {
+    invariant merged == kind.merged(@column(offset)[..number])
+
+    merged = kind.apply(merged, @lane(number)[offset])
+  }
+
+  merged
 }
 
 // Starts to load the `size` words at one offset of every lane into the cache. It stops after a few
@@ -109,7 +131,7 @@ pub fn Region.merge_lanes(edit self, from: Size, into: Size, folds: [Fold]) -> B
   claim if result { @lane_count == old @lane_count - 1 } else { identical(self, old self) }
   claim result == (old self).can_merge(from, into, folds)
   claim every offset, kind in folds {
-    if kind is :sum { @column(offset).sum() == (old self).column(offset).sum() }
+    kind is :discard or kind.combined(@column(offset)) == kind.combined((old self).column(offset))
   }
 
   claim if result {
@@ -124,6 +146,14 @@ pub fn Region.merge_lanes(edit self, from: Size, into: Size, folds: [Fold]) -> B
 
   if not @fold_lane(from, into, folds) { return false }
   @swap_remove_lane(from)
+  prove every offset, kind in folds {
+    kind is :discard or kind.combined(@column(offset)) == kind.combined((old self).column(offset))
+  } by {
+    if kind is not :discard {
+      retiring_keeps_total(kind, (old self).column(offset), from, into)
+    }
+  }
+
   true
 }
 

@@ -101,10 +101,10 @@ spec fn Pool.blocks_are_recorded(self) -> Bool {
   }
 }
 
-// Only live blocks are folded, or are in the nursery.
+// Only live blocks have folds of their own, or are in the nursery.
 spec fn Pool.only_blocks_are_recorded(self) -> Bool {
   (every offset, kind in @folds {
-    kind is :discard
+    kind == free_fold
       or any start, request in @requests { start <= offset < start + request.initial.size }
   })
     and every offset: Size {

@@ -1,28 +1,31 @@
-// Adds up every lane at once. Reading whole lanes in order, on several threads, takes a fraction of
-// the time that visiting each block's copies does.
+// Works out every word's total at once. Reading whole lanes in order, on several threads, takes a
+// fraction of the time that visiting each block's copies does.
 
 import parallel
-import ./fold { overflow_sign }
+import ./fold { Fold, overflow_sign }
 import ./region { Region }
 
-// The sums of this many words stay in the nearest cache while each lane is added to them.
+// The totals of this many words stay in the nearest cache while each lane is combined with them.
 const tile_words = 2048
 
 // The total at each offset. They take half the memory in the usual case, that no sum overflows.
 pub type Sums = narrow(List<Int>) | wide(List<i128>)
 
-// Adds up the first `size` words of each lane.
-pub fn Sums.new(region: Region, size: Size) -> Sums {
-  require size <= region.lane_size
-  claim every offset in 0..size { result.get(offset) == region.column(offset).sum() }
+// Works out the total of each word that has a fold.
+pub fn Sums.new(region: Region, folds: [Fold]) -> Sums {
+  require folds.size <= region.lane_size, region.lane_count >= 1
+  claim every offset, kind in folds { result.get(offset) == kind.combined(region.column(offset)) }
 
-  var sums = List.filled(size, 0)
+  size = folds.size
+  var totals = List.filled(size, 0)
   bounds = List.filled_by(size.ceil_div(tile_words) + 1, tile => min(tile * tile_words, size))
-  fits =
-    parallel.map_parts(edit sums, bounds, (k, edit tile) => add_lanes(edit tile, region, bounds[k]))
+  fits = parallel.map_parts(edit totals, bounds, (k, edit tile) => {
+    combine_lanes(folds[bounds[k]..bounds[k + 1]], edit tile, region, bounds[k])
+  })
+
   prove every k in 0..bounds.size - 1 {
     every offset in bounds[k]..bounds[k + 1] {
-      not fits[k] or sums[offset] == region.column(offset).sum()
+      not fits[k] or totals[offset] == folds[offset].combined(region.column(offset))
     }
   }
 
@@ -32,48 +35,63 @@ pub fn Sums.new(region: Region, size: Size) -> Sums {
   }
 
   if fits.has(false) {
-    return :wide(parallel.filled_by(size, offset => region.total(offset)))
+    return :wide(
+      parallel.filled_by(size, offset => region.total(offset, folds[offset], region.lane_count))
+    )
   }
 
-  :narrow(sums)
+  :narrow(totals)
 }
 
 pub fn Sums.at(self, offset: Size) -> i128 {
   match self {
-    :narrow(sums) => sums[offset]
-    :wide(sums) => sums[offset]
+    :narrow(totals) => totals[offset]
+    :wide(totals) => totals[offset]
   }
 }
 
-// Adds each lane's words from `start` on to `tile`, and returns false if a sum overflowed.
-inline fn add_lanes(edit tile: [Int], region: Region, start: Size) -> Bool {
-  claim if result {
-    every index, sum in tile {
-      sum == (old tile)[index] + region.column(start + index).sum()
-    }
+// Turns a tile of zeros into the totals of the words from `start` on, or returns false if a sum
+// overflowed. Most words are sums, so it's quickest to add them all up, and then redo the others.
+inline fn combine_lanes(folds: [Fold], edit tile: [Int], region: Region, start: Size) -> Bool {
+  require tile.size == folds.size
+  claim if result and every word in old tile { word == 0 } {
+    every index, kind in folds { tile[index] == kind.combined(region.column(start + index)) }
   }
 
   for number in 0..region.lane_count {
-    invariant every index, sum in tile {
-      sum == (old tile)[index] + region.column(start + index)[..number].sum()
+    invariant every index, kind in folds {
+      if kind.has_summed_total() {
+        tile[index] == (old tile)[index] + region.column(start + index)[..number].sum()
+      }
     }
 
-    if not add_words(edit tile, region.lane(number)[start..start + tile.size]) { return false }
+    if not add_words(folds, edit tile, region.lane(number)[start..start + tile.size]) {
+      return false
+    }
+  }
+
+  for index, kind in folds {
+    if not kind.has_summed_total() {
+      tile[index] = region.merged(start + index, kind, region.lane_count)
+    }
   }
 
   true
 }
 
-// Returns false if a sum overflowed, and then `sums` is of no use.
-simd fn add_words(edit sums: [Int], words: [Int]) -> Bool {
-  require words.size == sums.size
+// Returns false if a word whose total is a sum overflowed, and then `sums` is of no use.
+simd fn add_words(folds: [Fold], edit sums: [Int], words: [Int]) -> Bool {
+  require sums.size == folds.size, words.size == folds.size
   claim if result {
-    every offset, sum in sums { sum == (old sums)[offset] + words[offset] }
+    every offset, kind in folds {
+      if kind.has_summed_total() { sums[offset] == (old sums)[offset] + words[offset] }
+    }
   }
 
   var signs = 0
-  for offset in 0..sums.size {
-    signs |= overflow_sign(sums[offset], words[offset])
+  for offset in 0..folds.size {
+    sign = overflow_sign(sums[offset], words[offset])
+    signs |= if folds[offset].has_summed_total() { sign } else { 0 }
     sums[offset] = sums[offset] +% words[offset]
   }
 
@@ -83,7 +101,7 @@ simd fn add_words(edit sums: [Int], words: [Int]) -> Bool {
 // The total at an offset, if there's one. This is only for claims.
 pub spec fn Sums.get(self, offset: Int) -> Int? {
   match self {
-    :narrow(sums) => sums.get(offset)
-    :wide(sums) => if 0 <= offset < sums.size { sums[offset] } else { none }
+    :narrow(totals) => totals.get(offset)
+    :wide(totals) => if 0 <= offset < totals.size { totals[offset] } else { none }
   }
 }

@@ -1,15 +1,27 @@
 import random
 
-test "each tile is added up, whichever of them has a sum that overflows" {
+test "each tile is combined, whichever of them has a sum that overflows" {
   size = 2 * tile_words + each(0, 1)
   var region = Region.new(3, size + 5), rng = random.new(1)
   for number in 0..3 {
     for edit word in region.lane(number) { word = rng.between(-99, 99) }
   }
 
+  var folds = List.filled_by(size, _ => Fold.all[rng.below(Fold.all.size)])
   overflowing: Size? = each(none, 0, tile_words, size - 1)
-  if overflowing is some(offset) { region.write_to_all(offset, [Int.max_value()]) }
-  sums = Sums.new(region, size)
-  expect (sums is :wide(_)) == (overflowing is not none)
-  for offset in 0..size { expect sums.at(offset) == region.total(offset) }
+  if overflowing is some(offset) {
+    folds[offset] = :sum
+    region.write_to_all(offset, [Int.max_value()])
+  }
+
+  totals = Sums.new(region, folds)
+  expect (totals is :wide(_)) == (overflowing is not none)
+  for offset, kind in folds { expect totals.at(offset) == region.total(offset, kind, 3) }
+}
+
+test "only a sum makes the totals wide" {
+  kind = each(Fold.all)
+  var region = Region.new(3, 1)
+  region.write_to_all(0, [each(Int.min_value(), Int.max_value())])
+  expect (Sums.new(region, [kind]) is :wide(_)) == (kind is :sum | :discard)
 }
