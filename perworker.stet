@@ -11,7 +11,7 @@ import ./fold
 import ./nursery { Nursery, are_apart }
 import ./region { Region }
 import ./space/space { Space }
-import ./totals { Sums }
+import ./totals { WordTotals }
 
 // With fewer workers than this, it's quicker to write a new block's copies at once.
 const min_nursery_workers = 6
@@ -108,7 +108,7 @@ RetireError is Shown {
 pub data ChunkUsage { free_words: Size, largest_gap: Size }
 
 // Every block's totals, as they were when `Pool.totals` was called.
-pub type Totals { sums: Sums, next_serial: Size, pool_id: Int }
+pub type Totals { words: WordTotals, next_serial: Size, pool_id: Int }
 
 pub fn Pool.new(worker_count: Size, options: Options = Options {}) -> Pool {
   claim result.id == options.id and result.members.size == worker_count
@@ -281,7 +281,7 @@ pub fn Pool.totals(edit self) -> Totals {
   claim every block: Block {
     if was.has(block) {
       every index in 0..block.size {
-        result.sums.get(block.offset + index) == was.total_of(block, index)
+        result.words.get(block.offset + index) == was.total_of(block, index)
       }
     }
   }
@@ -293,13 +293,13 @@ pub fn Pool.totals(edit self) -> Totals {
   }
 
   @move_out()
-  sums = if @members.is_empty() {
-    Sums.narrow(List.filled_by(@folds.size, offset => @total_without_workers(offset)))
+  words = if @members.is_empty() {
+    WordTotals.narrow(List.filled_by(@folds.size, offset => @total_without_workers(offset)))
   } else {
-    Sums.new(@region, @folds)
+    WordTotals.new(@region, @folds)
   }
 
-  Totals { sums, next_serial: @next_serial, pool_id: @id }
+  Totals { words, next_serial: @next_serial, pool_id: @id }
 }
 
 // Returns what `Pool.total` would have when these were worked out. It panics if the block is newer
@@ -307,10 +307,10 @@ pub fn Pool.totals(edit self) -> Totals {
 pub fn Totals.total(self, block: Block, index: Int = 0) -> i128 {
   require 0 <= index < block.size, block.serial < @next_serial
   claim block.pool_id == @pool_id
-  claim @sums.get(block.offset + index) == result
+  claim @words.get(block.offset + index) == result
 
   block.check_pool(@pool_id)
-  @sums.at(block.at(index))
+  @words.at(block.at(index))
 }
 
 // Adds a worker, whose copy of each block has that block's initial contents.

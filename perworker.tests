@@ -307,13 +307,13 @@ test "a maximum is still right beside a sum that's too large for a word" {
 test "a minimum that starts at the largest Int doesn't widen the totals, even once it's freed" {
   var pool = Pool.new(3)
   least = pool.allocate([Int.max_value()], :min)
-  expect pool.totals().sums is :narrow(_)
+  expect pool.totals().words is :narrow(_)
   pool.free(least)
-  expect pool.totals().sums is :narrow(_)
+  expect pool.totals().words is :narrow(_)
 }
 
 test "what a freed block leaves behind doesn't widen the totals" {
   var pool = Pool.new(3)
   pool.free(pool.allocate([Int.max_value()], each(Fold.all)))
-  expect pool.totals().sums is :narrow(_)
+  expect pool.totals().words is :narrow(_)
 }

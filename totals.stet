@@ -9,10 +9,10 @@ import ./region { Region }
 const tile_words = 2048
 
 // The total at each offset. They take half the memory in the usual case, that no sum overflows.
-pub type Sums = narrow(List<Int>) | wide(List<i128>)
+pub type WordTotals = narrow(List<Int>) | wide(List<i128>)
 
 // Works out the total of each word that has a fold.
-pub fn Sums.new(region: Region, folds: [Fold]) -> Sums {
+pub fn WordTotals.new(region: Region, folds: [Fold]) -> WordTotals {
   require folds.size <= region.lane_size, region.lane_count >= 1
   claim every offset, kind in folds { result.get(offset) == kind.combined(region.column(offset)) }
 
@@ -43,7 +43,7 @@ pub fn Sums.new(region: Region, folds: [Fold]) -> Sums {
   :narrow(totals)
 }
 
-pub fn Sums.at(self, offset: Size) -> i128 {
+pub fn WordTotals.at(self, offset: Size) -> i128 {
   match self {
     :narrow(totals) => totals[offset]
     :wide(totals) => totals[offset]
@@ -99,7 +99,7 @@ simd fn add_words(folds: [Fold], edit sums: [Int], words: [Int]) -> Bool {
 }
 
 // The total at an offset, if there's one. This is only for claims.
-pub spec fn Sums.get(self, offset: Int) -> Int? {
+pub spec fn WordTotals.get(self, offset: Int) -> Int? {
   match self {
     :narrow(totals) => totals.get(offset)
     :wide(totals) => if 0 <= offset < totals.size { totals[offset] } else { none }
