@@ -40,9 +40,8 @@ fn report(title: Str, pool: Pool, metrics: Metrics) {
   }
 
   delays = List.filled_by(bucket_count, bucket => pool.total(metrics.delays, bucket))
-  worst = pool.workers().map(worker => pool.copy_of(metrics.worst_delay, worker)[0])
   Console.print("  packets by delay: {delays}")
-  Console.print("  each worker's worst delay: {worst}")
+  Console.print("  worst delay: {pool.total(metrics.worst_delay)} ms")
 }
 
 fn main() {
