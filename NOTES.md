@@ -1,10 +1,7 @@
 # Notes
 
 ## Open questions
-- **Is a counter's initial value counted once, or once for each worker?** A total is taken to be the plain sum of the copies. So if a counter starts at 5, each worker that joins adds 5 to its total, and retiring that worker doesn't take the 5 away. Replacing a worker 100 times adds 500.
-- **How is a table folded?** The spec only speaks of counters' totals. Here the caller picks a fold for each block, and it's a sum, word by word, unless they say otherwise.
-- **What if a survivor can't hold a sum?** The retirement is refused, since wrapping or clamping would change the total.
-- **What do totals give for a block that's newer than they are?** They panic. Zero would be wrong for a block with other initial contents, and would hide the mistake.
+None.
 
 ## Rules that must always hold
 1. Two workers' copies never share a cache line.
@@ -23,4 +20,4 @@
 - A pool may start with no workers, but its last worker can't retire, as there'd be no survivor.
 - Ranks run from 0 with no holes. A new worker gets the highest, and when one retires, the highest takes over its rank.
 - A fold takes the retiring worker's whole values, including the initial contents that they started from.
-- If a worker fails in `run`, some others may not have run, and no update is undone.
+- A retirement is refused if one of its sums wouldn't fit in the survivor's word, since wrapping or clamping would change the total.

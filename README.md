@@ -55,6 +55,11 @@ A total follows its block's fold, word by word.
 
 Retiring a worker changes no total, apart from a `:discard` block's, which loses that worker's copy.
 
+**Start counters at 0.** A counter's initial value counts once for each worker that has ever had a copy, so each join adds it to the total, and a retirement doesn't take it away. If a counter starts at 5, replacing a worker 100 times adds 500.
+
+### A run that fails
+If a worker fails, so does `run`, and some of the others may not have run. It keeps the updates that it made, so **running the batch again counts them twice.**
+
 ### Several pools
 **If a program has several pools, give each its own id,** as in `Pool.new(4, Options { id: 1 })`. A block or a worker is *foreign* to a pool, and to that pool's totals, if it came from a pool with a different id.
 - `free`, `copy_of` and both kinds of `total` panic for a foreign block, before they change anything.

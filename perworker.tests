@@ -91,6 +91,19 @@ test "a worker's failure reaches the caller" {
   expect pool.run((rank, _) => if rank == 1 { fail Stalled { rank } }) fails Stalled { rank: 1 }
 }
 
+test "a run that fails keeps its updates, so running the batch again counts them twice" {
+  var pool = Pool.new(1)
+  hits = pool.allocate([0])
+  for attempt in 1..=2 {
+    expect pool.run((rank, edit mine) => {
+      mine[hits.at()] += 10
+      if rank == 0 { fail Stalled { rank } }
+    }) fails Stalled { rank: 0 }
+
+    expect pool.total(hits) == 10 * attempt
+  }
+}
+
 test "every worker has a new block's contents, even after a run in which some failed" {
   var pool = Pool.new(16)
   pool.free(pool.allocate([7, 7]))
