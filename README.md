@@ -125,6 +125,7 @@ The claims are on the calls in perworker.stet, and terms.stet defines their word
 - That proper calls return, with no panic or endless loop.
 - That a `run` keeps the words that a worker doesn't write, even if it fails. Random histories of every call are compared with a plain model (tests/model.tests).
 - No update is lost on real threads, with 20,000 blocks (test/threads.stet), or under the streaming service's load (test/streams.sh).
+- Every fold's totals are right with real threads and vector instructions, in 20,000 blocks whose workers retire (test/folds.stet).
 - Only a `:sum` or `:discard` block can make `totals` take extra memory, and no longer once it's freed (totals.tests, perworker.tests).
 - A large unit doesn't make `allocate` and `free` much slower for small blocks (test/large_units.stet).
 - A second `free` of a block, or a use of its handle after the first, doesn't compile (test/misuse.sh).
