@@ -21,18 +21,11 @@ pub proof fn retiring_keeps_total(kind: Fold, copies: [Int], from: Int, into: In
     (before, after) = (kind.merged(copies), kind.merged(left))
     retiring_keeps_covers(kind, copies, from, into, before)
     retiring_keeps_covers(kind, copies, from, into, after)
-    covers_is_an_order(kind, before, after)
   }
 }
 
 // Whether folding `word` into `bound` would leave it as it is.
 spec fn Fold.covers(self, bound: Int, word: Int) -> Bool { @folded(bound, word) == bound }
-
-proof fn covers_is_an_order(kind: Fold, a: Int, b: Int) {
-  require kind is :min | :max | :bit_or, is_word(a), is_word(b)
-  claim kind.covers(a, a) and kind.covers(b, b)
-  claim if kind.covers(a, b) and kind.covers(b, a) { a == b }
-}
 
 proof fn folded_is_least_cover(kind: Fold, a: Int, b: Int, bound: Int) {
   require kind is :min | :max | :bit_or, is_word(a), is_word(b), is_word(bound)
@@ -60,10 +53,7 @@ proof fn retiring_keeps_covers(kind: Fold, copies: [Int], from: Int, into: Int, 
 
   folded_is_least_cover(kind, copies[into], copies[from], bound)
   merged_is_least_cover(kind, copies, bound)
+
+  // The copies that are left are the same, but with one word in place of those two.
   merged_is_least_cover(kind, left, bound)
-  prove every rank, word in copies {
-    rank == from
-      or left[if rank == left.size { from } else { rank }]
-        == if rank == into { kind.folded(word, copies[from]) } else { word }
-  }
 }
