@@ -15,7 +15,7 @@ pub type Fold =
   | discard  // For scratch space. The survivor keeps its own values, and a total is a sum.
 
 // Whether a total is the sum of the copies. Only a sum can be too large for a word.
-pub inline fn Fold.has_summed_total(self) -> Bool { self is :sum | :discard }
+internal inline fn Fold.has_summed_total(self) -> Bool { self is :sum | :discard }
 
 // Folds `retiring` into `survivor`. If a sum wouldn't fit in a word, it changes nothing and returns
 // false.
@@ -90,7 +90,7 @@ fn fold_piece(folds: [Fold], edit survivor: [Int], retiring: [Int]) {
   }
 }
 
-pub fn Fold.apply(self, survivor: Int, retiring: Int) -> Int {
+internal fn Fold.apply(self, survivor: Int, retiring: Int) -> Int {
   match self {
     :sum => survivor + retiring
     :min => min(survivor, retiring)
