@@ -11,6 +11,8 @@ None.
 5. My block is mine: no other block overlaps it, and it keeps its values while other blocks come and go and workers join.
 6. A call that's refused changes nothing.
 7. A pool never takes a block or a worker from a pool with a different id for one of its own.
+8. Every count is reported exactly once. If workers only add to a tagged `:sum` block, its entries so far, plus what it has yet to report, come to just what it would have totaled with no `collect`, through any joins, retirements and its own `free`.
+9. `collect` never changes a block that has no tag.
 
 ## Other rules
 - The fullest chunk is the one with the fewest free words, and a tie goes to the oldest. Within it, a block takes the start of the first gap that holds it.
@@ -21,3 +23,6 @@ None.
 - Ranks run from 0 with no holes. A new worker gets the highest, and when one retires, the highest takes over its rank.
 - A fold takes the retiring worker's whole values, including the initial contents that they started from.
 - A retirement is refused if one of its sums wouldn't fit in the survivor's word, since wrapping or clamping would change the total.
+- A report has one entry for each tagged block that was live at any time in the interval, in order of allocation. Its totals are what `total` would have given just before the `collect`, or just before the block's `free`.
+- `collect` resets each copy of a live tagged block, to zeros for `:sum` and `:discard`, and otherwise to its initial contents. A worker who joins later still gets the initial contents.
+- What's kept for a freed tagged block counts toward neither `usage` nor `max_chunks`, doesn't grow with the number of workers, and is let go at the next `collect`.
