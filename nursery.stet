@@ -235,7 +235,7 @@ simd fn Nursery.copy_lane(self, number: Size, edit lane: [Int]) -> Bool {
 
 // Stores that miss the cache wait for each other, but prefetches don't, so each line gets one
 // first.
-inline fn write_zeros(edit words: [Int]) {
+pub inline fn write_zeros(edit words: [Int]) {
   claim every word in words { word == 0 }
 
   words.prefetch(words.size - 1)

@@ -7,9 +7,12 @@ pub module
 
 part terms, laws
 
+import parallel
 import ./fold
-import ./nursery { Nursery, are_apart }
+import ./ledger { Account, Ledger }
+import ./nursery { Nursery, are_apart, write_zeros }
 import ./region { Region }
+import ./report
 import ./space/space { Space }
 import ./totals { WordTotals }
 
@@ -20,7 +23,9 @@ const min_nursery_workers = 6
 // retirement nor makes totals take more memory.
 const free_fold = Fold.bit_or
 
+pub type Entry = report.Entry
 pub type Fold = fold.Fold
+pub type Report = report.Report
 pub type UnitWords = space.UnitWords
 
 pub data Options {
@@ -69,6 +74,7 @@ pub unique type Pool {
   // Each word's fold, which is `free_fold` if it's in no block.
   folds: List<Fold> = [],
   freed_since_widening: i128 = 0,
+  ledger: Ledger = Ledger.new(),
   // What each live block was allocated with, by its offset.
   requests: ProofOnly<SpecMap<Size, Request>> = proof_only(SpecMap()),
 }
@@ -129,7 +135,8 @@ pub fn Pool.new(worker_count: Size, options: Options = Options {}) -> Pool {
 // Reserves a block in the fullest chunk that fits it, and starts every worker's copy as `initial`.
 // A chunk is added only if none fits. A counter is a block of one word, as in `allocate([0])`.
 // `on_retire` says how a retiring worker's copy is folded into its survivor's, and what a total is.
-pub fn Pool.allocate(edit self, initial: [Int], on_retire: Fold = :sum) -> Block
+// A block with a `tag` is reported under that name, and reset, by each `collect`.
+pub fn Pool.allocate(edit self, initial: [Int], on_retire: Fold = :sum, tag: Int? = none) -> Block
     fails AllocateError {
   spec space = old @space
   spec has_size = 1 <= initial.size <= space.unit_words
@@ -189,11 +196,16 @@ pub fn Pool.allocate(edit self, initial: [Int], on_retire: Fold = :sum) -> Block
   }
 
   @initialize(offset, initial, on_retire)
+  if tag is some(name) {
+    @ledger.open(Account { tag: name, serial: @next_serial, offset, size })
+  }
+
   @next_serial += 1
   Block { offset, size, serial: @next_serial - 1, pool_id: @id }
 }
 
-// Gives a block's words back. If a handle is just dropped, they stay reserved.
+// Gives a block's words back. If a handle is just dropped, they stay reserved. A tagged block's
+// totals are kept until the next `collect`.
 pub fn Pool.free(edit self, take block: Block) {
   claim block.pool_id == @id
   claim if (old self).has(block) { @is_valid() }
@@ -211,6 +223,7 @@ pub fn Pool.free(edit self, take block: Block) {
   }
 
   block.check_pool(@id)
+  if @ledger.find(block.serial) is some(position) { @ledger.close(position, @block_totals(block)) }
   @requests = proof_only(@requests.without(block.offset))
   @space.release(block.offset, block.size)
   @nursery.forget(block.offset)
@@ -311,6 +324,17 @@ pub fn Totals.total(self, block: Block, index: Int = 0) -> i128 {
 
   block.check_pool(@pool_id)
   @words.at(block.at(index))
+}
+
+// Ends the present interval, and reports every tagged block that was live in it, including those
+// that have been freed. Each copy of a live one then starts afresh, as zeros for `:sum` and
+// `:discard`, and otherwise as the block's initial contents.
+pub fn Pool.collect(edit self) -> Report {
+  @move_out()
+  live_totals = @live_totals()
+  ended = replace(edit @ledger, @ledger.carried_forward())
+  @reset_tagged()
+  Report.new(ended, live_totals)
 }
 
 // Adds a worker, whose copy of each block has that block's initial contents.
@@ -437,6 +461,38 @@ fn Block.check_pool(self, pool_id: Int) {
 
 fn Pool.total_without_workers(self, offset: Size) -> Int {
   if @folds[offset].has_summed_total() { 0 } else { @template.get(offset) else 0 }
+}
+
+fn Pool.block_totals(self, block: Block) -> List<i128> {
+  List.filled_by(block.size, index => @total(block, index))
+}
+
+fn Pool.block_of(self, account: Account) -> Block {
+  Block { offset: account.offset, size: account.size, serial: account.serial, pool_id: @id }
+}
+
+fn Pool.live_totals(self) -> List<List<i128>> {
+  parallel.map(@ledger.accounts, account => {
+    if account.is_live() { @block_totals(@block_of(account)) } else { [] }
+  })
+}
+
+// Resets every copy of each block in the ledger. They all have to be live, and in the region.
+fn Pool.reset_tagged(edit self) {
+  _ = @region.map_lanes(
+    (_, edit lane) => reset_lane(edit lane, @ledger.accounts, @folds, @template)
+  )
+}
+
+fn reset_lane(edit lane: [Int], accounts: [Account], folds: [Fold], template: [Int]) {
+  for account in accounts {
+    edit words = lane[account.offset..account.offset + account.size]
+    if folds[account.offset].has_summed_total() {
+      write_zeros(edit words)
+    } else {
+      for index, edit word in words { word = template.get(account.offset + index) else 0 }
+    }
+  }
 }
 
 // Puts every copy in the region.

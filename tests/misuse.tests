@@ -44,6 +44,19 @@ test "totals panic for just the indexes that are outside the block" {
   }
 }
 
+test "an entry's total panics for just the indexes that are outside the block" {
+  var pool = Pool.new(worker_count())
+  blocks = List.filled_by(3, tag => pool.allocate([0, 0], tag: tag))
+  if each(false, true) {
+    for block in take blocks { pool.free(block) }
+  }
+
+  report = pool.collect()
+  for index in -1..=2 {
+    expect panics(() => report.entries()[1].total(index)) == (index is -1 | 2)
+  }
+}
+
 test "a copy ends where its block does" {
   var pool = Pool.new(worker_count())
   block = table_between_others(edit pool)
