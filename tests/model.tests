@@ -1,7 +1,7 @@
 // Runs random histories through a pool and through a model, in which each copy is a list of its
 // own.
 
-import perworker { Block, Fold, Options, Pool, Worker, copy_in }
+import perworker { Block, Fold, Options, Pool, Report, Worker, copy_in }
 import random { Rng }
 import ../space/plain { PlainSpace }
 
@@ -10,30 +10,49 @@ const max_chunks = 5
 // A real block, and what the model expects of it.
 type Tracked {
   block: Block,
+  serial: Size,
+  tag: Int?,
   offset: Size,
   initial: List<Int>,
   fold: Fold,
   copies: Map<Worker, List<Int>>,
 }
 
-type World { pool: Pool, rng: Rng, space: PlainSpace, workers: List<Worker>, blocks: List<Tracked> }
+data PlainEntry { tag: Int, totals: List<i128>, is_freed: Bool }
+
+type World {
+  pool: Pool,
+  rng: Rng,
+  space: PlainSpace,
+  workers: List<Worker>,
+  blocks: List<Tracked>,
+  tagged_share: F64,
+  allocations: Size = 0,
+  // The entry of each tagged block that has been freed in this interval, with its serial.
+  freed: List<(Size, PlainEntry)> = [],
+  // Every report so far, and what it has to say.
+  reports: List<(Report, List<PlainEntry>)> = [],
+}
 
 fn World.allocate(edit self) {
   size = @rng.between(1, min(@space.unit_words, 9))
   is_zero = @rng.chance(0.5)
   initial = List.filled_by(size, _ => if is_zero { 0 } else { random_word(edit @rng) })
   fold = Fold.all[@rng.below(Fold.all.size)]
+  tag: Int? = if @rng.chance(@tagged_share) { random_word(edit @rng) } else { none }
   if @space.chunks.size < max_chunks and @space.chunks.all(chunk => chunk.largest_gap() < size) {
     @space.add_chunk()
   }
 
   offset = @space.reserve(size) else {
-    expect @pool.allocate(initial, fold) fails :full
+    expect @pool.allocate(initial, fold, tag) fails :full
     return
   }
 
   copies = Map.of(@workers, worker => (worker, initial))
-  @blocks.push(Tracked { block: @pool.allocate(initial, fold), offset, initial, fold, copies })
+  block = @pool.allocate(initial, fold, tag)
+  @blocks.push(Tracked { block, serial: @allocations, tag, offset, initial, fold, copies })
+  @allocations += 1
 }
 
 // Some words are so large that two of them overflow.
@@ -45,6 +64,7 @@ fn World.free(edit self) {
   if @blocks.is_empty() { return }
   tracked = @blocks.swap_remove(@rng.below(@blocks.size))
   @space.release(tracked.offset, tracked.initial.size)
+  if tracked.entry(is_freed: true) is some(entry) { @freed.push((tracked.serial, entry)) }
   @pool.free(take tracked.block)
 }
 
@@ -144,6 +164,23 @@ fn Tracked.total(self, index: Int) -> i128 {
   }
 }
 
+fn Tracked.entry(self, is_freed: Bool) -> PlainEntry? {
+  totals = List.filled_by(@initial.size, index => @total(index))
+  PlainEntry { tag: try @tag, totals, is_freed }
+}
+
+fn World.collect(edit self) {
+  var due = replace(edit @freed, [])
+  for edit tracked in @blocks {
+    entry = tracked.entry(is_freed: false) else continue
+    due.push((tracked.serial, entry))
+    fresh = tracked.initial.map(word => if tracked.fold is :sum | :discard { 0 } else { word })
+    tracked.copies = Map.of(@workers, worker => (worker, fresh))
+  }
+
+  @reports.push((@pool.collect(), due.sorted_by(pair => pair.0).map(pair => pair.1)))
+}
+
 // `compare` then checks each `total` against the model.
 fn World.report(edit self) {
   totals = @pool.totals()
@@ -179,10 +216,11 @@ test "a pool agrees with the model after every step" (seed: u32, size: u8, is_cr
     space: PlainSpace { unit_words },
     workers,
     blocks: [],
+    tagged_share: [0.0, 0.2, 0.6, 1.0][Int(seed) / 4 % 4],
   }
 
-  for _ in 0..65 {
-    match world.rng.below(15) {
+  for _ in 0..74 {
+    match world.rng.below(17) {
       0..=3 => world.allocate()
       4 | 5 => world.free()
       6 => world.run()
@@ -190,9 +228,18 @@ test "a pool agrees with the model after every step" (seed: u32, size: u8, is_cr
       9 | 10 => world.edit_copy()
       11 => world.report()
       12 => world.run_and_fail()
+      13 | 14 => world.collect()
       else => world.retire()
     }
 
     world.compare()
+  }
+
+  // The reports are only read now, to show that nothing that came after one has changed it.
+  world.collect()
+  for (report, expected) in world.reports {
+    expect expected == report.entries().map(entry => {
+      PlainEntry { tag: entry.tag, totals: entry.totals(), is_freed: entry.is_freed }
+    })
   }
 }
