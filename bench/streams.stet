@@ -1,25 +1,48 @@
 // A streaming service's load, in which streams open and close while 16 workers record events.
 //
-// Usage: streams [ROUNDS [STREAMS [by-word]]]. It prints a checksum of every total that it read,
-// which is the same for any correct pool, and logs how long each part took. With by-word, a report
-// calls `total` for each word, instead of `totals` once.
+// Usage: streams [ROUNDS [STREAMS [MODE]]]. It prints a checksum of every total that it read, which
+// is the same for any correct pool, and logs how long each part took.
 
-import perworker { Block, Pool }
+import perworker { Block, Fold, Pool, copy_in }
 import random { Rng }
 
 const worker_count = 16
 const zeros = [0; 64]
+const usage = "usage: streams [ROUNDS [STREAMS [totals | by-word | by-hand | collect]]]"
+
+// How a report is made.
+type Mode =
+  | totals   // It calls `totals` once.
+  | by_word  // It calls `total` for each word.
+  | by_hand  // It calls `totals`, and resets the copies in a run. This misses closed streams.
+  | collect  // Every block is tagged, and it calls `collect`.
+
+// A block's tag is its position here.
+table Metric | fold: Fold {
+  packets    | :sum
+  bytes      | :sum
+  largest    | :max
+  sizes      | :sum
+}
 
 type Stream { packets: Block, bytes: Block, largest: Block, sizes: Block }
 
-type Service { pool: Pool, rng: Rng, streams: List<Stream> = [], checksum: u64 = 0 }
+type Service { pool: Pool, mode: Mode, rng: Rng, streams: List<Stream> = [], checksum: u64 = 0 }
+
+fn Service.allocate(edit self, metric: Metric, size: Size = 1) -> Block {
+  @pool.allocate(
+    zeros[..size],
+    metric.fold,
+    tag: if @mode is :collect { Int(metric) } else { none },
+  )
+}
 
 fn Service.open(edit self) {
   @streams.push(Stream {
-    packets: @pool.allocate([0]),
-    bytes: @pool.allocate([0]),
-    largest: @pool.allocate([0], on_retire: :max),
-    sizes: @pool.allocate(zeros[..@rng.between(8, 64)]),
+    packets: @allocate(:packets),
+    bytes: @allocate(:bytes),
+    largest: @allocate(:largest),
+    sizes: @allocate(:sizes, @rng.between(8, 64)),
   })
 }
 
@@ -47,13 +70,45 @@ fn serve(edit pool: Pool, streams: [Stream], round: Int) {
   })
 }
 
-fn Service.report(edit self, is_by_word: Bool) {
-  if is_by_word {
-    @checksum = mix_totals(@checksum, @streams, (block, index) => @pool.total(block, index))
-  } else {
-    totals = @pool.totals()
-    @checksum = mix_totals(@checksum, @streams, (block, index) => totals.total(block, index))
+fn Service.report(edit self) {
+  match @mode {
+    :totals => {
+      totals = @pool.totals()
+      @checksum = mix_totals(@checksum, @streams, (block, index) => totals.total(block, index))
+    }
+    :by_word =>
+      @checksum = mix_totals(@checksum, @streams, (block, index) => @pool.total(block, index))
+    :by_hand => @collect_by_hand()
+    :collect => @collect()
   }
+}
+
+fn Service.collect_by_hand(edit self) {
+  totals = @pool.totals()
+  @checksum = mix_totals(@checksum, @streams, (block, index) => totals.total(block, index))
+  for stream in @streams { @checksum = mix(@checksum, totals.total(stream.largest)) }
+  Console.print("{@streams.sum(stream => totals.total(stream.packets))} packets")
+  @pool.run((_, edit mine) => {
+    for stream in @streams {
+      mine[stream.packets.at()] = 0
+      mine[stream.bytes.at()] = 0
+      mine[stream.largest.at()] = 0
+      copy_in(edit mine, stream.sizes).fill(0)
+    }
+  })
+}
+
+fn Service.collect(edit self) {
+  report = @pool.collect()
+  entries = report.entries()
+  var packets = i128(0), freed = 0
+  for entry in entries {
+    for index in 0..entry.size { @checksum = mix(@checksum, entry.total(index)) }
+    if entry.tag == Int(Metric.packets) { packets += entry.total() }
+    if entry.is_freed { freed += 1 }
+  }
+
+  Console.print("{packets} packets, in {entries.size} entries, of which {freed} are freed")
 }
 
 fn mix_totals(start: u64, streams: [Stream], total: fn(Block, Int) -> i128) -> u64 {
@@ -84,14 +139,19 @@ fn time<E>(edit spent: Map<Text, Duration>, part: Str, work: fn() fails E) fails
 fn argument(position: Size, default: Size) -> Size {
   args = Env.args()
   text = args.get(position) else return default
-  text.to_int() else panic("usage: streams [ROUNDS [STREAMS [by-word]]]")
+  text.to_int() else panic(usage)
+}
+
+fn mode_argument() -> Mode {
+  args = Env.args()
+  text = args.get(2) else return :totals
+  Mode.all.first_where(mode => text == mode.name.replace("_", "-")) else panic(usage)
 }
 
 fn main() {
   rounds = argument(0, default: 2000)
   stream_count = argument(1, default: 10_000)
-  is_by_word = Env.args().size > 2 and Env.args()[2] == "by-word"
-  var service = Service { pool: Pool.new(worker_count), rng: random.new(1) }
+  var service = Service { pool: Pool.new(worker_count), mode: mode_argument(), rng: random.new(1) }
   var spent = Map<Text, Duration>()
   time(edit spent, "grow", () => {
     for _ in 0..stream_count { service.open() }
@@ -108,7 +168,7 @@ fn main() {
 
     time(edit spent, "events", () => serve(edit service.pool, service.streams, round))
     if round % 10 == 0 {
-      time(edit spent, "totals", () => service.report(is_by_word))
+      time(edit spent, "reports", () => service.report())
       time(edit spent, "join and retire", () => service.replace_worker())
     }
   }
