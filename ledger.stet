@@ -36,6 +36,10 @@ pub fn Ledger.close(edit self, position: Size, totals: [i128]) {
   @freed_totals.extend(totals)
 }
 
+pub fn Ledger.live_words(self) -> Int {
+  @accounts.sum(account => if account.is_live() { Int(account.size) } else { 0 })
+}
+
 // Returns the ledger that the next interval starts with.
 pub fn Ledger.carried_forward(self) -> Ledger {
   Ledger { accounts: @accounts.filter(account => account.is_live()) }

@@ -12,12 +12,16 @@ import ./fold
 import ./ledger { Account, Ledger }
 import ./nursery { Nursery, are_apart, write_zeros }
 import ./region { Region }
-import ./report
+import ./report { LiveTotals }
 import ./space/space { Space }
 import ./totals { WordTotals }
 
 // With fewer workers than this, it's quicker to write a new block's copies at once.
 const min_nursery_workers = 6
+
+// If fewer than one word in this many is tagged, it's quicker to visit those blocks than to read
+// whole lanes, and the report is smaller.
+const sparse_ratio = 8
 
 // A free word keeps whatever was left in it. This fold can't overflow, so that neither holds up a
 // retirement nor makes totals take more memory.
@@ -306,13 +310,7 @@ pub fn Pool.totals(edit self) -> Totals {
   }
 
   @move_out()
-  words = if @members.is_empty() {
-    WordTotals.narrow(List.filled_by(@folds.size, offset => @total_without_workers(offset)))
-  } else {
-    WordTotals.new(@region, @folds)
-  }
-
-  Totals { words, next_serial: @next_serial, pool_id: @id }
+  Totals { words: @word_totals(), next_serial: @next_serial, pool_id: @id }
 }
 
 // Returns what `Pool.total` would have when these were worked out. It panics if the block is newer
@@ -463,6 +461,15 @@ fn Pool.total_without_workers(self, offset: Size) -> Int {
   if @folds[offset].has_summed_total() { 0 } else { @template.get(offset) else 0 }
 }
 
+// Every copy has to be in the region.
+fn Pool.word_totals(self) -> WordTotals {
+  if @members.is_empty() {
+    WordTotals.narrow(List.filled_by(@folds.size, offset => @total_without_workers(offset)))
+  } else {
+    WordTotals.new(@region, @folds)
+  }
+}
+
 fn Pool.block_totals(self, block: Block) -> List<i128> {
   List.filled_by(block.size, index => @total(block, index))
 }
@@ -471,10 +478,12 @@ fn Pool.block_of(self, account: Account) -> Block {
   Block { offset: account.offset, size: account.size, serial: account.serial, pool_id: @id }
 }
 
-fn Pool.live_totals(self) -> List<List<i128>> {
-  parallel.map(@ledger.accounts, account => {
+// Every copy has to be in the region.
+fn Pool.live_totals(self) -> LiveTotals {
+  if @ledger.live_words() > @folds.size / sparse_ratio { return :by_offset(@word_totals()) }
+  :by_account(parallel.map(@ledger.accounts, account => {
     if account.is_live() { @block_totals(@block_of(account)) } else { [] }
-  })
+  }))
 }
 
 // Resets every copy of each block in the ledger. They all have to be live, and in the region.

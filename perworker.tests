@@ -330,3 +330,25 @@ test "what a freed block leaves behind doesn't widen the totals" {
   pool.free(pool.allocate([Int.max_value()], each(Fold.all)))
   expect pool.totals().words is :narrow(_)
 }
+
+test "a collect reads whole lanes only if enough words are tagged, and its totals are the same" {
+  var pool = Pool.new(2, Options { unit_words: 4 * sparse_ratio })
+  (size, word) = (each(4, 5), each(3, Int.max_value()))
+  pool.free(pool.allocate([1; 9], tag: 1))
+  _ = pool.allocate([9])
+  _ = pool.allocate(List.filled(size, word), tag: 2)
+  expect (pool.live_totals() is :by_offset(_)) == (size == 5)
+  expect pool.collect().entries().map(entry => entry.totals())
+    == [List.filled(9, i128(2)), List.filled(size, 2 * i128(word))]
+}
+
+test "a freed block keeps one total a word, and only if it's tagged, until the next collect" {
+  var pool = Pool.new(each(1, 16))
+  for _ in 0..3 {
+    pool.free(pool.allocate([0; 5]))
+    expect pool.ledger.accounts.is_empty() and pool.ledger.freed_totals.is_empty()
+    pool.free(pool.allocate([0; 5], tag: 1))
+    expect pool.ledger.accounts.size == 1 and pool.ledger.freed_totals.size == 5
+    _ = pool.collect()
+  }
+}

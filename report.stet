@@ -1,20 +1,25 @@
 // What `Pool.collect` returns.
 
 import ./ledger { Ledger }
+import ./totals { WordTotals }
 
 // The totals of every tagged block that was live in one interval. It shares nothing with its pool.
-pub type Report { ledger: Ledger, live_totals: List<List<i128>> }
+pub type Report { ledger: Ledger, live_totals: LiveTotals }
+
+// Where a live block's totals are found.
+internal type LiveTotals = by_offset(WordTotals) | by_account(List<List<i128>>)
 
 // One block's part of a report, which it borrows from.
 pub type Entry {
   pub readonly tag: Int,
   pub readonly size: Size,
   pub readonly is_freed: Bool,
-  words: [i128],
+  words: Words,
 }
 
-// `live_totals` has each live block's totals at the position of its account.
-internal fn Report.new(take ledger: Ledger, take live_totals: List<List<i128>>) -> Report {
+type Words = narrow([Int]) | wide([i128])
+
+internal fn Report.new(take ledger: Ledger, take live_totals: LiveTotals) -> Report {
   Report { ledger, live_totals }
 }
 
@@ -25,13 +30,18 @@ pub fn Report.entries(self) -> List<Entry> {
 
 fn Report.entry(self, position: Size) -> Entry {
   account = @ledger.accounts[position]
-  words = if account.kept_at is some(start) {
-    @ledger.freed_totals[start..start + account.size]
+  (offset, size) = (account.offset, account.size)
+  words: Words = if account.kept_at is some(start) {
+    :wide(@ledger.freed_totals[start..start + size])
   } else {
-    @live_totals[position][..]
+    match @live_totals {
+      :by_offset(:narrow(totals)) => :narrow(totals[offset..offset + size])
+      :by_offset(:wide(totals)) => :wide(totals[offset..offset + size])
+      :by_account(totals) => :wide(totals[position])
+    }
   }
 
-  Entry { tag: account.tag, size: account.size, is_freed: not account.is_live(), words }
+  Entry { tag: account.tag, size, is_freed: not account.is_live(), words }
 }
 
 // Returns the total of a counter, or of one word of a table, at the end of the interval or when the
@@ -39,7 +49,10 @@ fn Report.entry(self, position: Size) -> Entry {
 pub fn Entry.total(self, index: Int = 0) -> i128 {
   require 0 <= index < @size
 
-  @words[index]
+  match @words {
+    :narrow(totals) => totals[index]
+    :wide(totals) => totals[index]
+  }
 }
 
 // Returns the total of each of the block's words.
