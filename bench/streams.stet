@@ -27,7 +27,15 @@ table Metric | fold: Fold {
 
 type Stream { packets: Block, bytes: Block, largest: Block, sizes: Block }
 
-type Service { pool: Pool, mode: Mode, rng: Rng, streams: List<Stream> = [], checksum: u64 = 0 }
+type Service {
+  pool: Pool,
+  mode: Mode,
+  rng: Rng,
+  streams: List<Stream> = [],
+  checksum: u64 = 0,
+  // The part of the reports' time that went on ending intervals, and not on reading the results.
+  collecting: Duration = 0s,
+}
 
 fn Service.allocate(edit self, metric: Metric, size: Size = 1) -> Block {
   @pool.allocate(
@@ -84,10 +92,8 @@ fn Service.report(edit self) {
 }
 
 fn Service.collect_by_hand(edit self) {
+  start = Clock.monotonic()
   totals = @pool.totals()
-  @checksum = mix_totals(@checksum, @streams, (block, index) => totals.total(block, index))
-  for stream in @streams { @checksum = mix(@checksum, totals.total(stream.largest)) }
-  Console.print("{@streams.sum(stream => totals.total(stream.packets))} packets")
   @pool.run((_, edit mine) => {
     for stream in @streams {
       mine[stream.packets.at()] = 0
@@ -96,10 +102,18 @@ fn Service.collect_by_hand(edit self) {
       copy_in(edit mine, stream.sizes).fill(0)
     }
   })
+
+  @collecting += Clock.monotonic() - start
+  @checksum = mix_totals(@checksum, @streams, (block, index) => totals.total(block, index))
+  for stream in @streams { @checksum = mix(@checksum, totals.total(stream.largest)) }
+  Console.print("{@streams.sum(stream => totals.total(stream.packets))} packets")
 }
 
 fn Service.collect(edit self) {
+  start = Clock.monotonic()
   report = @pool.collect()
+  @collecting += Clock.monotonic() - start
+
   entries = report.entries()
   var packets = i128(0), freed = 0
   for entry in entries {
@@ -175,4 +189,7 @@ fn main() {
 
   Console.print("checksum {service.checksum}, in {service.pool.usage().size} chunks")
   for part, duration in spent { Log.line("{part}: {duration.ms()} ms") }
+  if service.collecting > 0s {
+    Log.line("collecting, in those reports: {service.collecting.ms()} ms")
+  }
 }
