@@ -1,11 +1,16 @@
 // A streaming service counts the bytes that each stream sends, and how long its packets take. It
-// adds two workers for a rush, and retires them afterward.
+// adds two workers for a rush, and retires them afterward. It exports its metrics for two
+// intervals, and a stream closes in the second.
 
 import perworker { Block, Pool }
 import random
 
 const bucket_ms = 25
 const bucket_count = 4
+
+// A stream's counter is tagged with its position here.
+const stream_names: List<Text> = ["news", "match"]
+const worst_delay_tag = -1
 
 data Packet { stream: Text, bytes: Int, delay_ms: Int }
 
@@ -44,15 +49,31 @@ fn report(title: Str, pool: Pool, metrics: Metrics) {
   Console.print("  worst delay: {pool.total(metrics.worst_delay)} ms")
 }
 
+// This needs no handles. The table of delays has no tag, so it goes on counting.
+fn export_interval(title: Str, edit pool: Pool) {
+  Console.print(title)
+  for entry in pool.collect().entries() {
+    if entry.tag == worst_delay_tag {
+      Console.print("  worst delay: {entry.total()} ms")
+    } else {
+      note = if entry.is_freed { ", now closed" } else { "" }
+      Console.print("  {stream_names[entry.tag]}: {entry.total()} bytes{note}")
+    }
+  }
+}
+
 fn main() {
   var pool = Pool.new(2)
   var metrics = Metrics {
     bytes_by_stream: Map(),
     delays: pool.allocate([0; bucket_count]),
-    worst_delay: pool.allocate([0], on_retire: :max),
+    worst_delay: pool.allocate([0], on_retire: :max, tag: worst_delay_tag),
   }
 
-  for stream in ["news", "match"] { metrics.bytes_by_stream[stream] = pool.allocate([0]) }
+  for tag, stream in stream_names {
+    metrics.bytes_by_stream[stream] = pool.allocate([0], tag: tag)
+  }
+
   serve(edit pool, metrics, sample_packets(1, metrics.bytes_by_stream.keys(), 20))
   report("A quiet hour", pool, metrics)
 
@@ -62,7 +83,10 @@ fn main() {
 
   for helper in helpers { pool.retire(helper, survivor: pool.workers()[0]) }
   report("After the rush", pool, metrics)
+  export_interval("The first interval", edit pool)
 
+  serve(edit pool, metrics, sample_packets(3, metrics.bytes_by_stream.keys(), 10))
   if metrics.bytes_by_stream.swap_remove("match") is some(bytes) { pool.free(bytes) }
   Console.print("The match ends, which leaves {pool.usage()[0].free_words} words free")
+  export_interval("The second interval", edit pool)
 }
