@@ -138,3 +138,50 @@ test "a block with no tag isn't reset or reported for the tagged one whose place
   expect shown(pool.collect()) == "1 [3] freed"
   expect copies(pool, untagged) == [4, 5]
 }
+
+type Step = add(u8, u16) | add_in_run(u16) | join | retire(u8, u8) | free | collect
+
+// A pool with one tagged counter. `counted` has its entries so far, or if the pool never collects,
+// the total that it had when it was freed.
+type Counting { pool: Pool, counter: Block?, collects: Bool, counted: i128 = 0 }
+
+fn Counting.apply(edit self, step: Step) {
+  workers = @pool.workers()
+  match step {
+    :add(rank, amount) => if @counter is some(counter) and not workers.is_empty() {
+      @pool.copy_of(counter, workers[Int(rank) % workers.size])[0] += amount
+    }
+    :add_in_run(amount) => if @counter is some(counter) {
+      @pool.run((rank, edit mine) => { mine[counter.at()] += rank + amount })
+    }
+    :join => @pool.join()
+    :retire(from, into) => if workers.size > 1 {
+      leaving = Int(from) % workers.size
+      staying = (leaving + 1 + Int(into) % (workers.size - 1)) % workers.size
+      @pool.retire(workers[leaving], survivor: workers[staying])
+    }
+    :free => if @counter.take() is some(counter) {
+      if not @collects { @counted = @pool.total(counter) }
+      @pool.free(counter)
+    }
+    :collect => if @collects {
+      @counted += @pool.collect().entries().sum(entry => entry.total())
+    }
+  }
+}
+
+test "a counter's entries add up to what it would total with no collect" (
+  workers: u8,
+  initial: u8,
+  steps: List<Step>,
+) {
+  counts = [false, true].map(collects => {
+    var pool = Pool.new(Int(workers) % 9)
+    counter = pool.allocate([Int(initial)], tag: 0)
+    var counting = Counting { pool, counter, collects }
+    for step in steps + [Step.free, :join, :collect, :collect] { counting.apply(step) }
+    counting.counted
+  })
+
+  expect counts[0] == counts[1]
+}
