@@ -5,7 +5,7 @@
 
 pub module
 
-part terms, laws
+part terms, laws, proofs/reset
 
 import parallel
 import ./fold
@@ -124,7 +124,7 @@ pub fn Pool.new(worker_count: Size, options: Options = Options {}) -> Pool {
   claim result.id == options.id and result.members.size == worker_count
   claim result.space.unit_words == options.unit_words and result.max_chunks == options.max_chunks
   claim result.space.chunks.is_empty()
-  claim result.requests.is_empty() and result.is_valid()
+  claim result.requests.is_empty() and result.ledger.accounts.is_empty() and result.is_valid()
 
   Pool {
     id: options.id,
@@ -178,10 +178,32 @@ pub fn Pool.allocate(edit self, initial: [Int], on_retire: Fold = :sum, tag: Int
   claim if succeeds and (old self).is_valid() {
     @has(result)
       and not (old @requests).has(result.offset)
-      and @requests
-        == (old @requests).with_entry(result.offset, Request { initial, fold: on_retire })
+      and @requests == (old @requests).with_entry(result.offset, Request {
+        initial,
+        fold: on_retire,
+        tag,
+        serial: result.serial,
+      })
       and every rank in 0..@members.size { @words(result, rank) == initial }
   }
+
+  // If it has a tag, it's the last block of the next report.
+  claim if succeeds {
+    if tag is some(name) {
+      account = Account {
+        tag: name,
+        serial: result.serial,
+        offset: result.offset,
+        size: result.size,
+      }
+
+      @ledger.accounts == old @ledger.accounts + [account]
+    } else {
+      @ledger.accounts == old @ledger.accounts
+    }
+  }
+
+  claim @ledger.freed_totals == old @ledger.freed_totals
 
   // A refusal changes nothing, and no call changes another block.
   claim if fails { identical(self, old self) }
@@ -199,12 +221,7 @@ pub fn Pool.allocate(edit self, initial: [Int], on_retire: Fold = :sum, tag: Int
     @reserve(size) else panic("an empty chunk fits any block up to a unit")
   }
 
-  @initialize(offset, initial, on_retire)
-  if tag is some(name) {
-    @ledger.open(Account { tag: name, serial: @next_serial, offset, size })
-  }
-
-  @next_serial += 1
+  @initialize(offset, initial, on_retire, tag)
   Block { offset, size, serial: @next_serial - 1, pool_id: @id }
 }
 
@@ -223,6 +240,23 @@ pub fn Pool.free(edit self, take block: Block) {
   claim every other: Block {
     if (old self).has(block) and (old self).has(other) and other.offset != block.offset {
       @keeps(old self, other)
+    }
+  }
+
+  // If it has a tag, it keeps its place in the next report, with the totals that it has now.
+  claim @ledger.accounts.size == old @ledger.accounts.size
+  claim if (old self).has(block) {
+    @ledger.keeps_totals(old @ledger) and every position, account in @ledger.accounts {
+      earlier = (old @ledger.accounts)[position]
+      if earlier.serial == block.serial {
+        account == Account { ..earlier, kept_at: account.kept_at }
+          and not account.is_live()
+          and every index in 0..block.size {
+            @ledger.kept(account, index) == (old self).total_of(block, index)
+          }
+      } else {
+        account == earlier
+      }
     }
   }
 
@@ -328,6 +362,30 @@ pub fn Totals.total(self, block: Block, index: Int = 0) -> i128 {
 // that have been freed. Each copy of a live one then starts afresh, as zeros for `:sum` and
 // `:discard`, and otherwise as the block's initial contents.
 pub fn Pool.collect(edit self) -> Report {
+  spec was = old self
+
+  claim result.accounts() == was.ledger.accounts
+  claim if was.is_valid() {
+    every position, account in was.ledger.accounts {
+      every index in 0..account.size { result.get(position, index) == was.due(account, index) }
+    }
+  }
+
+  // Nothing is left of the blocks that were freed.
+  claim @ledger.accounts == was.ledger.accounts.filter(account => account.is_live())
+  claim @ledger.freed_totals.is_empty()
+
+  claim every block: Block {
+    if was.has(block) and was.request_for(block).tag is not none { @is_fresh(block) }
+  }
+
+  // It never changes a block that has no tag.
+  claim every block: Block {
+    if was.has(block) and was.request_for(block).tag is none { @keeps(was, block) }
+  }
+
+  claim identical(self, Pool { ..was, region: @region, nursery: @nursery, ledger: @ledger })
+
   @move_out()
   live_totals = @live_totals()
   ended = replace(edit @ledger, @ledger.carried_forward())
@@ -463,6 +521,20 @@ fn Pool.total_without_workers(self, offset: Size) -> Int {
 
 // Every copy has to be in the region.
 fn Pool.word_totals(self) -> WordTotals {
+  claim every block: Block {
+    if @has(block) and @nursery.is_clear() {
+      every index in 0..block.size { result.get(block.offset + index) == @total_of(block, index) }
+    }
+  }
+
+  prove every block: Block {
+    if @has(block) and @nursery.is_clear() {
+      every index in 0..block.size {
+        @column(block, index) == @region.column(block.offset + index)
+      }
+    }
+  }
+
   if @members.is_empty() {
     WordTotals.narrow(List.filled_by(@folds.size, offset => @total_without_workers(offset)))
   } else {
@@ -471,6 +543,11 @@ fn Pool.word_totals(self) -> WordTotals {
 }
 
 fn Pool.block_totals(self, block: Block) -> List<i128> {
+  claim result.size == block.size
+  claim if @has(block) {
+    every index, total in result { total == @total_of(block, index) }
+  }
+
   List.filled_by(block.size, index => @total(block, index))
 }
 
@@ -480,6 +557,15 @@ fn Pool.block_of(self, account: Account) -> Block {
 
 // Every copy has to be in the region.
 fn Pool.live_totals(self) -> LiveTotals {
+  claim every position, account in @ledger.accounts {
+    if @is_valid() and @nursery.is_clear() and account.is_live() {
+      every index in 0..account.size {
+        result.get(position, account, index) == @due(account, index)
+      }
+    }
+  }
+
+  proof accounts_are_of_tagged_blocks(self)
   if @ledger.live_words() > @folds.size / sparse_ratio { return :by_offset(@word_totals()) }
   :by_account(parallel.map(@ledger.accounts, account => {
     if account.is_live() { @block_totals(@block_of(account)) } else { [] }
@@ -488,13 +574,47 @@ fn Pool.live_totals(self) -> LiveTotals {
 
 // Resets every copy of each block in the ledger. They all have to be live, and in the region.
 fn Pool.reset_tagged(edit self) {
-  _ = @region.map_lanes(
-    (_, edit lane) => reset_lane(edit lane, @ledger.accounts, @folds, @template)
-  )
+  spec was = old self
+  spec is_ready = was.is_valid()
+    and was.nursery.is_clear()
+    and every account in was.ledger.accounts { account.is_live() }
+
+  claim identical(self, Pool { ..was, region: @region })
+  claim if is_ready { @is_valid() }
+  claim every block: Block {
+    if is_ready and was.has(block) {
+      if was.request_for(block).tag is none { @keeps(was, block) } else { @is_fresh(block) }
+    }
+  }
+
+  proof accounts_cover_tagged_words(self)
+  reset_lanes(edit @region, @ledger.accounts, @folds, @template)
+}
+
+fn reset_lanes(edit region: Region, accounts: [Account], folds: [Fold], template: [Int]) {
+  claim region.lane_count == old region.lane_count and region.lane_size == old region.lane_size
+  claim if have_one_fold_each(accounts, folds) {
+    every rank in 0..region.lane_count {
+      every offset in 0..region.lane_size {
+        region.word(rank, offset)
+          == (reset_word(offset, accounts, folds, template) else (old region).word(rank, offset))
+      }
+    }
+  }
+
+  _ = region.map_lanes((_, edit lane) => reset_lane(edit lane, accounts, folds, template))
 }
 
 fn reset_lane(edit lane: [Int], accounts: [Account], folds: [Fold], template: [Int]) {
-  for account in accounts {
+  claim if have_one_fold_each(accounts, folds) {
+    is_reset(lane, old lane, accounts, folds, template)
+  }
+
+  for position, account in accounts {
+    invariant if have_one_fold_each(accounts, folds) {
+      is_reset(lane, old lane, accounts[..position], folds, template)
+    }
+
     edit words = lane[account.offset..account.offset + account.size]
     if folds[account.offset].has_summed_total() {
       write_zeros(edit words)
@@ -548,7 +668,8 @@ inline fn Pool.reserve(edit self, size: Size) -> Size? {
 }
 
 // Gives a new block its fold and its contents, for every worker and for those who join later.
-inline fn Pool.initialize(edit self, offset: Size, initial: [Int], on_retire: Fold) {
+// It also takes the next serial, and opens an account if there's a tag.
+inline fn Pool.initialize(edit self, offset: Size, initial: [Int], on_retire: Fold, tag: Int?) {
   spec was = old self
   spec is_new = was.is_valid()
     and initial.size >= 1
@@ -558,7 +679,13 @@ inline fn Pool.initialize(edit self, offset: Size, initial: [Int], on_retire: Fo
       are_apart(offset, initial.size, start, request.initial.size)
     }
 
-  claim @requests == was.requests.with_entry(offset, Request { initial, fold: on_retire })
+  claim @requests == was.requests.with_entry(offset, Request {
+    initial,
+    fold: on_retire,
+    tag,
+    serial: was.next_serial,
+  })
+
   claim if is_new { @is_valid() }
   claim if is_new {
     every rank in 0..@members.size {
@@ -579,7 +706,15 @@ inline fn Pool.initialize(edit self, offset: Size, initial: [Int], on_retire: Fo
 
   if not is_zero or offset < @template.size { set_template(edit @template, offset, initial) }
   set_folds(edit @folds, offset, initial.size, on_retire)
-  @requests = proof_only(@requests.with_entry(offset, Request { initial, fold: on_retire }))
+  @requests = proof_only(
+    @requests.with_entry(offset, Request { initial, fold: on_retire, tag, serial: @next_serial })
+  )
+  if tag is some(name) {
+    @ledger.open(Account { tag: name, serial: @next_serial, offset, size: initial.size })
+  }
+
+  @next_serial += 1
+  prove if is_new { lists_tagged_blocks(@ledger, @requests, @next_serial) }
 }
 
 inline fn set_template(edit template: List<Int>, offset: Size, initial: [Int]) {

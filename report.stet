@@ -1,6 +1,6 @@
 // What `Pool.collect` returns.
 
-import ./ledger { Ledger }
+import ./ledger { Account, Ledger }
 import ./totals { WordTotals }
 
 // The totals of every tagged block that was live in one interval. It shares nothing with its pool.
@@ -25,10 +25,15 @@ internal fn Report.new(take ledger: Ledger, take live_totals: LiveTotals) -> Rep
 
 // Returns an entry for each block, in order of allocation.
 pub fn Report.entries(self) -> List<Entry> {
+  claim result.size == @accounts().size
+  claim every position, entry in result { @shows(position, entry) }
+
   List.filled_by(@ledger.accounts.size, position => @entry(position))
 }
 
 fn Report.entry(self, position: Size) -> Entry {
+  claim @shows(position, result)
+
   account = @ledger.accounts[position]
   (offset, size) = (account.offset, account.size)
   words: Words = if account.kept_at is some(start) {
@@ -48,6 +53,7 @@ fn Report.entry(self, position: Size) -> Entry {
 // block was freed.
 pub fn Entry.total(self, index: Int = 0) -> i128 {
   require 0 <= index < @size
+  claim @get(index) == result
 
   match @words {
     :narrow(totals) => totals[index]
@@ -56,4 +62,50 @@ pub fn Entry.total(self, index: Int = 0) -> i128 {
 }
 
 // Returns the total of each of the block's words.
-pub fn Entry.totals(self) -> List<i128> { List.filled_by(@size, index => @total(index)) }
+pub fn Entry.totals(self) -> List<i128> {
+  claim result.size == @size and every index, total in result { @get(index) == total }
+
+  List.filled_by(@size, index => @total(index))
+}
+
+// The definitions below are only for claims.
+
+// The blocks that a report has entries for.
+internal spec fn Report.accounts(self) -> [Account] { @ledger.accounts }
+
+// One of the totals of the entry at `position`.
+internal spec fn Report.get(self, position: Int, index: Int) -> Int? {
+  account = @ledger.accounts.get(position) else return none
+  if account.is_live() {
+    @live_totals.get(position, account, index)
+  } else {
+    @ledger.kept(account, index)
+  }
+}
+
+internal spec fn LiveTotals.get(self, position: Int, account: Account, index: Int) -> Int? {
+  match self {
+    :by_offset(totals) => totals.get(account.offset + index)
+    :by_account(totals) => if 0 <= position < totals.size and 0 <= index < totals[position].size {
+      totals[position][index]
+    } else {
+      none
+    }
+  }
+}
+
+spec fn Entry.get(self, index: Int) -> Int? {
+  match @words {
+    :narrow(totals) => totals.get(index)
+    :wide(totals) => if 0 <= index < totals.size { totals[index] } else { none }
+  }
+}
+
+// Whether `entry` says what the report has at `position`.
+spec fn Report.shows(self, position: Int, entry: Entry) -> Bool {
+  @accounts().get(position) is some(account)
+    and entry.tag == account.tag
+    and entry.size == account.size
+    and entry.is_freed != account.is_live()
+    and every index in 0..entry.size { entry.get(index) == @get(position, index) }
+}

@@ -2,16 +2,19 @@
 
 part of perworker
 
-// The arguments of the `allocate` that made a block.
-spec data Request { initial: List<Int>, fold: Fold }
+// The arguments of the `allocate` that made a block, and the serial that it was given.
+spec data Request { initial: List<Int>, fold: Fold, tag: Int?, serial: Int }
 
 // Whether the pool is valid, and this is one of its live blocks.
 spec fn Pool.has(self, block: Block) -> Bool {
-  @is_valid() and block.pool_id == @id and @requests.get(block.offset)?.initial.size == block.size
+  @is_valid()
+    and block.pool_id == @id
+    and @requests.get(block.offset)?.initial.size == block.size
+    and @requests.get(block.offset)?.serial == block.serial
 }
 
 spec fn Pool.request_for(self, block: Block) -> Request {
-  @requests.get(block.offset) else Request { initial: [], fold: :discard }
+  @requests.get(block.offset) else Request { initial: [], fold: :discard, tag: none, serial: -1 }
 }
 
 // One word of one worker's copy of the block at `offset`, wherever that's kept.
@@ -36,6 +39,28 @@ spec fn Pool.column(self, block: Block, index: Int) -> [Int] {
 spec fn Pool.total_of(self, block: Block, index: Int) -> Int {
   request = @request_for(block)
   request.fold.total(@column(block, index), request.initial.get(index) else 0)
+}
+
+// What the next report should give for one word of a tagged block, as things stand.
+spec fn Pool.due(self, account: Account, index: Int) -> Int {
+  if account.is_live() {
+    @total_of(@block_of(account), index)
+  } else {
+    @ledger.kept(account, index)
+  }
+}
+
+// What `collect` should leave in one word of each copy of a tagged block.
+spec fn Request.fresh_word(self, index: Int) -> Int {
+  if @fold is :sum | :discard { 0 } else { @initial.get(index) else 0 }
+}
+
+spec fn Pool.is_fresh(self, block: Block) -> Bool {
+  every rank in 0..@members.size {
+    every index in 0..block.size {
+      @word(block, rank, index) == @request_for(block).fresh_word(index)
+    }
+  }
 }
 
 // Whether each worker that the pool had still has the same words in its copy of a block.
@@ -77,6 +102,7 @@ spec fn Pool.is_valid(self) -> Bool {
     and @blocks_are_apart()
     and @blocks_are_recorded()
     and @only_blocks_are_recorded()
+    and lists_tagged_blocks(@ledger, @requests, @next_serial)
 }
 
 // No two blocks overlap.
@@ -112,8 +138,56 @@ spec fn Pool.only_blocks_are_recorded(self) -> Bool {
     }
 }
 
+// Whether the ledger's live accounts are just those of the live blocks that have tags.
+spec fn lists_tagged_blocks(
+  ledger: Ledger,
+  requests: SpecMap<Size, Request>,
+  next_serial: Int,
+) -> Bool {
+  opaque
+
+  ledger.is_valid()
+    and (every account in ledger.accounts {
+      account.serial < next_serial
+        and (not account.is_live() or requests.get(account.offset)?.serial == account.serial)
+        and every start, request in requests {
+          if request.serial == account.serial {
+            account.is_live()
+              and account.offset == start
+              and account.size == request.initial.size
+              and request.tag == account.tag
+          }
+        }
+    })
+    and every _, request in requests {
+      request.serial < next_serial
+        and (request.tag is none
+          or any account in ledger.accounts { account.serial == request.serial })
+    }
+}
+
 // The nursery has all of a live block or none of it.
 proof fn blocks_are_whole(pool: Pool) {
   claim not pool.is_valid()
     or every start, request in pool.requests { pool.nursery.is_whole(start, request.initial.size) }
+}
+
+// Each live block with a tag has a live account under that tag, and no other block has one. The
+// accounts are in order of allocation.
+pub proof fn accounts_are_of_tagged_blocks(pool: Pool) {
+  claim if pool.is_valid() { pool.ledger.is_valid() }
+  claim every account in pool.ledger.accounts {
+    block = pool.block_of(account)
+    if pool.is_valid() and account.is_live() {
+      pool.has(block) and pool.request_for(block).tag == account.tag
+    }
+  }
+
+  claim every block: Block {
+    if pool.has(block) and pool.request_for(block).tag is not none {
+      any account in pool.ledger.accounts {
+        account.is_live() and identical(pool.block_of(account), block)
+      }
+    }
+  }
 }
