@@ -5,7 +5,7 @@
 
 pub module
 
-part terms, laws, proofs/reset
+part terms, laws, counting, proofs/reset
 
 import parallel
 import ./fold
