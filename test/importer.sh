@@ -17,7 +17,7 @@ data Stalled { rank: Int }
 
 fn main() {
   var pool = Pool.new(8)
-  hits = pool.allocate([0])
+  hits = pool.allocate([0], tag: 1)
   pool.run((rank, edit mine) => {
     if mine[hits.at()] > 0 { fail Stalled { rank } }
     mine[hits.at()] += 10
@@ -30,10 +30,11 @@ fn main() {
 
   Console.print("{pool.total(hits)}")
   pool.free(hits)
+  for entry in pool.collect().entries() { Console.print("{entry.tag} {entry.totals()}") }
 }
 END
 
 stet add "$package" local/perworker
 stet prove
 test ! -e proofs/found  # Any long search would have been saved there.
-test "$(stet run)" = 88
+test "$(stet run)" = "$(printf '88\n1 [88]')"
