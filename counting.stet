@@ -37,7 +37,6 @@ fn collecting_reports_all_that_is_due(edit pool: Pool) -> Report {
   }
 
   collected = pool.collect()
-  proof accounts_are_of_tagged_blocks(pool)
   prove every account in pool.ledger.accounts {
     every index in 0..account.size {
       not pool.is_counted(account) or pool.due(account, index) == 0
@@ -104,7 +103,6 @@ fn retiring_keeps_what_is_due(edit pool: Pool, worker: Worker, survivor: Worker)
   proved require pool.is_valid()
   claim pool.has_gained(old pool, (_, _) => 0)
 
-  proof accounts_are_of_tagged_blocks(pool)
   pool.retire(worker, survivor)
 }
 
@@ -130,9 +128,7 @@ fn reading_totals_keeps_what_is_due(edit pool: Pool) {
   proved require pool.is_valid()
   claim pool.has_gained(old pool, (_, _) => 0)
 
-  proof accounts_are_of_tagged_blocks(pool)
   _ = pool.totals()
-  proof kept_blocks_have_same_columns(pool, old pool)
 }
 
 proof fn kept_blocks_have_same_columns(pool: Pool, was: Pool) {

@@ -610,11 +610,7 @@ fn reset_lane(edit lane: [Int], accounts: [Account], folds: [Fold], template: [I
     is_reset(lane, old lane, accounts, folds, template)
   }
 
-  for position, account in accounts {
-    invariant if have_one_fold_each(accounts, folds) {
-      is_reset(lane, old lane, accounts[..position], folds, template)
-    }
-
+  for account in accounts {
     edit words = lane[account.offset..account.offset + account.size]
     if folds[account.offset].has_summed_total() {
       write_zeros(edit words)
