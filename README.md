@@ -31,13 +31,14 @@ Sizes count words, and a word is a 64-bit Int.
 | Call | What it does |
 |-|-|
 | `Pool.new(worker_count, options)` | Makes an empty pool. `Options` has `unit_words` (1,024 by default), which is also the largest block, `max_chunks` (no limit by default) and `id` (any Int, and 0 by default). |
-| `pool.allocate(initial, on_retire)` | Returns a `Block`, whose copies all start as `initial`. `on_retire` is `:sum` (the default), `:min`, `:max`, `:bit_or` or `:discard`. It fails with `:empty`, `:too_large` or `:full`. |
-| `pool.free(block)` | Gives the block back. It takes the handle, so a double free or a use after free doesn't compile. |
+| `pool.allocate(initial, on_retire, tag)` | Returns a `Block`, whose copies all start as `initial`. `on_retire` is `:sum` (the default), `:min`, `:max`, `:bit_or` or `:discard`. `tag` is optional, and is any Int that names the block in reports. It fails with `:empty`, `:too_large` or `:full`. |
+| `pool.free(block)` | Gives the block back. It takes the handle, so a double free or a use after free doesn't compile. A tagged block's totals are kept for the next report. |
 | `pool.run((rank, edit mine) => …)` | Runs all the workers at once, and returns their results. The closure can't do input or output, so read a batch first. |
 | `mine[block.at(index)]`, `copy_in(edit mine, block)` | In `run`, finds one word of the worker's own copy, or all of it. |
 | `pool.copy_of(block, worker)` | Between runs, finds any worker's copy, to read or change. |
 | `pool.total(block, index)` | Gives one word's total by the block's fold, exactly, as an i128. |
 | `pool.totals()` | Works out the total of every word of every block at once, on several threads, for a report on the whole pool. Read the result with `.total(block, index)`, which panics for a block that was allocated after the call. It takes as much memory as one worker's copies. If a sum in a `:sum` or `:discard` block overflows a word, it takes twice that, and three times during the call. |
+| `pool.collect()` | Ends an interval. It returns a `Report` of the tagged blocks, including those that were freed in it, and resets the live ones. It never fails. |
 | `pool.join()` | Adds a `Worker`, who sees every block's initial contents. |
 | `pool.retire(worker, survivor)` | Folds one worker's copies into another's. It fails with `:unknown_worker`, `:same_worker` or `:overflow`. |
 | `pool.workers()`, `pool.rank_of(worker)` | Lists the workers, or finds one's position in that list. A retirement can change a rank, so keep the `Worker`. |
@@ -57,6 +58,43 @@ Retiring a worker changes no total, apart from a `:discard` block's, which loses
 
 **Start counters at 0.** A counter's initial value counts once for each worker that has ever had a copy, so each join adds it to the total, and a retirement doesn't take it away. If a counter starts at 5, replacing a worker 100 times adds 500.
 
+### Reporting by interval
+Give a block a tag, and each `collect` reports what it counted since the last.
+
+```stet
+import local/perworker { Pool }
+
+fn export_metrics(edit pool: Pool) {
+  for entry in pool.collect().entries() {
+    Console.print("{entry.tag}: {entry.total()}{if entry.is_freed { ", closed" } else { "" }}")
+  }
+}
+
+fn main() {
+  var pool = Pool.new(3)
+  packets = pool.allocate([0], tag: 1)
+  worst_delay = pool.allocate([0], on_retire: :max, tag: 2)
+  pool.run((rank, edit mine) => {
+    mine[packets.at()] += 10
+    mine[worst_delay.at()] = max(mine[worst_delay.at()], 50 + rank)
+  })
+
+  export_metrics(edit pool)  // This prints "1: 30" and "2: 52".
+
+  pool.run((_, edit mine) => { mine[packets.at()] += 1 })
+  pool.free(packets)
+  export_metrics(edit pool)  // This prints "1: 3, closed" and "2: 0".
+}
+```
+
+`report.entries()` has an `Entry` for each tagged block that was live at any time in the interval, in order of allocation, even if blocks share a tag. An entry has `tag`, `size` and `is_freed`. `entry.total(index)` gives one word's total as an i128, and `entry.totals()` lists them all. They're what `pool.total` would have given just before the `collect`, or just before the block was freed. Nothing that happens to the pool later changes a report. An entry borrows from its report, so keep the report.
+
+The same call resets every copy of each live tagged block, to zeros for `:sum` and `:discard`, and otherwise to the block's initial contents. A worker who joins later still gets the initial contents, which count in that interval. A block with no tag is never reported or reset.
+
+**A freed tagged block takes memory until the next `collect`,** so a program that uses tags and never collects grows without limit. It takes 48 bytes, and 16 more for each word, however many workers there are. Neither `usage` nor `max_chunks` counts that.
+
+A report takes over that memory. If more than an eighth of the pool's words are in live tagged blocks, it also takes as much as `totals` does, and otherwise an amount in proportion to those blocks.
+
 ### A run that fails
 If a worker fails, so does `run`, and some of the others may not have run. It keeps the updates that it made, so **running the batch again counts them twice.**
 
@@ -68,7 +106,7 @@ If a worker fails, so does `run`, and some of the others may not have run. It ke
 
 ### Mistakes that aren't caught
 These silently give wrong values:
-- **Mixing up pools that have the same id,** such as two with the default. They can't be told apart, so a handle is taken for whatever has the same number there, and `free` or `retire` can remove the wrong one.
+- **Mixing up pools that have the same id,** such as two with the default. They can't be told apart, so a handle is taken for whatever has the same number there, and `free` or `retire` can remove the wrong one. After such a `free`, `collect` can report or reset the wrong block too.
 - **Using `at` or `copy_in` with another pool's `mine`.** They see no pool, so they're unchecked whatever the ids are.
 - **Keeping a position from `at` after its block is freed.** It then reaches whichever block takes that place.
 
@@ -83,6 +121,8 @@ The region is one list of words, and a copy is at `padding + rank * stride + off
 
 With six workers or more, a new block of zeros isn't written into every lane. Its copies wait in a nursery, which is a second, small region that's already zero, and each worker's thread moves its own into place at the next `run` (nursery.stet). So blocks that start as zeros are the cheapest.
 
+A ledger lists the tagged blocks in order of allocation, and keeps the totals of those that are freed (ledger.stet). `collect` hands it to the report (report.stet), and starts a new one with the blocks that are still live.
+
 ## Speed
 These times are from four cores of a shared Intel Xeon, where they vary by a third from run to run.
 
@@ -94,6 +134,20 @@ bench/streams.stet is a streaming service with 16 workers and 10,000 streams, ea
 | With a call of `total` for each word | 5.0 s | 62 MB |
 
 About half of that time goes on the events, and 53 MB is the copies themselves, while there are 17 workers.
+
+The same load can report by interval, with every block tagged (`streams 2000 10000 collect`), or by reading `totals` and resetting the copies in a `run` (`by-hand`). These are medians of five runs, on a day when the machine took about twice as long as above:
+
+| | By hand | With `collect` |
+|-|-:|-:|
+| Packets reported, of 320 million | 208 million | 320 million |
+| Words in a report | 390,000 | 780,000 |
+| Ending an interval | 4.4 ms | 6.6 ms |
+| Reading every word of its report | 1.7 ms | 4.9 ms |
+| Closing 1,000 streams | 0.36 ms | 2.9 ms |
+| All 2,000 rounds | 7.6 s | 14.9 s |
+| Peak memory | 69 MB | 94 MB |
+
+Most of the difference is in `free`, which has to read every worker's copy of a tagged block before its words are reused. `collect` also does some work for each block, so in a pool of nothing but tagged counters it takes three to five times as long as by hand: 42 ms for a million, with 16 workers. With few tags it's quicker, since it only visits those blocks.
 
 bench/main.stet times each call, with four workers:
 
@@ -116,6 +170,9 @@ These hold for calls that return. Apart from the first, they're about a pool's o
 - **Placement.** A request goes to the first gap that holds it in the fullest chunk that has one, and a tie goes to the oldest chunk. That's so for each way of finding a chunk. A chunk is added only if none fits, and `:full` is only given if the pool also has `max_chunks`. `free` gives back just the block's words. Each chunk's hints, which `usage` reports, are exact.
 - **Refusals.** A refused `allocate` or `retire` changes nothing. After an `:overflow` a copy may have moved out of the nursery, with the same values.
 - **Totals.** For every fold, and with or without workers, `total` is what the table of totals says, and `totals` gives what `total` would have at the call. A minimum or a maximum is one of the copies, and a `:bit_or` has just their bits.
+- **Reports.** A report has one entry for each tagged block that was live in its interval, in order of allocation, with the block's tag and whether it was freed. Its totals are what `total` would have given just before the `collect` or the `free`. A freed block is in no later report.
+- **Starting afresh.** `collect` resets every copy of each live tagged block as described above. It changes no block that has no tag, and no worker, rank or placement.
+- **Counting once.** What a tagged `:sum` block has yet to report grows by just what's added to it through `copy_of`, and by its initial contents when a worker joins while it's live. `allocate`, `free`, `retire` and `totals` leave that amount alone, and `collect` reports all of it and leaves zero. That's proved one call at a time (counting.stet). Additions in `run` are only tested.
 - **Private copies.** `copy_of` gives the worker's own copy, and a write there changes no other. In `run`, a worker finds its own copy of every block, and what it writes over `mine` becomes its own lane. Those are proved of two closures, one that reads all of `mine` and one that overwrites it (laws.stet). Other closures are only tested.
 - **Cache lines.** Different workers' lanes never share a line of 64 or 128 bytes with each other or with what's around them, in the region or the nursery, however those are aligned.
 
@@ -126,6 +183,9 @@ The claims are on the calls in perworker.stet, and terms.stet defines their word
 - That a `run` keeps the words that a worker doesn't write, even if it fails. Random histories of every call are compared with a plain model (tests/model.tests).
 - No update is lost on real threads, with 20,000 blocks (test/threads.stet), or under the streaming service's load (test/streams.sh).
 - Every fold's totals are right with real threads and vector instructions, in 20,000 blocks whose workers retire (test/folds.stet).
+- Over a whole history, with additions in `run` too, a counter's entries add up to its total in a pool that never collects (tests/collect.tests). The streaming service's 30 reports show all of its 48,000,000 packets (test/streams.sh).
+- Every fold's reports and resets are right with real threads and vector instructions (test/intervals.stet).
+- A freed tagged block keeps just one total for each word, however many workers there are (perworker.tests).
 - Only a `:sum` or `:discard` block can make `totals` take extra memory, and no longer once it's freed (totals.tests, perworker.tests).
 - A large unit doesn't make `allocate` and `free` much slower for small blocks (test/large_units.stet).
 - A second `free` of a block, or a use of its handle after the first, doesn't compile (test/misuse.sh).
@@ -133,10 +193,10 @@ The claims are on the calls in perworker.stet, and terms.stet defines their word
 
 ## What's checked at run time
 These panic, as tests/misuse.tests shows:
-- An index outside a block, in `at`, in either `total`, or on a copy.
+- An index outside a block, in `at`, in any `total`, or on a copy.
 - A foreign block, in `free`, `copy_of` or either `total`.
 - `copy_of` for a worker who is foreign, or has retired.
 - Reading totals for a block that's newer than they are.
-- Freeing a block whose words aren't all in use in one unit. That catches some blocks of other pools with the same id, but not all.
+- Freeing a block whose words aren't all in use in one unit, or that's taken for a tagged block of another size. That catches some blocks of other pools with the same id, but not all.
 
 The package's own indexes and sums are checked where they aren't proved. Indexing `mine` without `at` can reach the same worker's other blocks, but never another worker's.
