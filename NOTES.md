@@ -1,7 +1,7 @@
 # Notes
 
 ## Open questions
-None.
+- **Should `skip_idle` ever leave out a `:sum` block that doesn't start as zeros?** The ticket calls a block idle if its totals equal its initial contents. But `collect` resets a `:sum` block to zeros, so a counter that starts as [5] and then counts 5 would be left out, and lose those 5. That breaks rule 8, so it gets its entry. When it's quiet it totals 0, which the ticket doesn't call idle, so such a block is in every report. Calling a `:sum` block idle when its totals are all 0 would leave it out then, and lose nothing.
 
 ## Rules that must always hold
 1. Two workers' copies never share a cache line.
@@ -23,6 +23,8 @@ None.
 - Ranks run from 0 with no holes. A new worker gets the highest, and when one retires, the highest takes over its rank.
 - A fold takes the retiring worker's whole values, including the initial contents that they started from.
 - A retirement is refused if one of its sums wouldn't fit in the survivor's word, since wrapping or clamping would change the total.
-- A report has one entry for each tagged block that was live at any time in the interval, in order of allocation. Its totals are what `total` would have given just before the `collect`, or just before the block's `free`.
-- `collect` resets each copy of a live tagged block, to zeros for `:sum` and `:discard`, and otherwise to its initial contents. A worker who joins later still gets the initial contents.
+- A report has one entry for each tagged block that was live at any time in the interval, in order of allocation, apart from the idle ones if that call has `skip_idle`. Its totals are what `total` would have given just before the `collect`, or just before the block's `free`.
+- A live block is idle if each word's total equals its initial value, for every fold, and with or without workers. A freed block is never idle, and by rule 8 nor is a `:sum` block with a total that isn't 0.
+- A block that's left out of a report keeps its tag, and can be in any later one.
+- `collect` resets each copy of a live tagged block, even one that it leaves out, to zeros for `:sum` and `:discard`, and otherwise to its initial contents. A worker who joins later still gets the initial contents.
 - What's kept for a freed tagged block counts toward neither `usage` nor `max_chunks`, doesn't grow with the number of workers, and is let go at the next `collect`.
