@@ -361,7 +361,10 @@ pub fn Totals.total(self, block: Block, index: Int = 0) -> i128 {
 // Ends the present interval, and reports every tagged block that was live in it, including those
 // that have been freed. Each copy of a live one then starts afresh, as zeros for `:sum` and
 // `:discard`, and otherwise as the block's initial contents.
-pub fn Pool.collect(edit self) -> Report {
+//
+// With `skip_idle`, the report leaves out each live block whose totals equal its initial contents,
+// though that's still reset. A `:sum` block is only left out if they're all 0, so no count is lost.
+pub fn Pool.collect(edit self, skip_idle: Bool = false) -> Report {
   spec was = old self
 
   claim result.accounts() == was.ledger.accounts
@@ -390,7 +393,9 @@ pub fn Pool.collect(edit self) -> Report {
   live_totals = @live_totals()
   ended = replace(edit @ledger, @ledger.carried_forward())
   @reset_tagged()
-  Report.new(ended, live_totals)
+  var collected = Report.new(ended, live_totals)
+  if skip_idle { collected.skip((account, entry) => @is_idle(account, entry)) }
+  collected
 }
 
 // Adds a worker, whose copy of each block has that block's initial contents.
@@ -570,6 +575,19 @@ fn Pool.live_totals(self) -> LiveTotals {
   :by_account(parallel.map(@ledger.accounts, account => {
     if account.is_live() { @block_totals(@block_of(account)) } else { [] }
   }))
+}
+
+// Whether a report may leave out this entry. A `:sum` block is reset to zeros, so any other total
+// is a count that would be lost, even if it equals the initial value.
+fn Pool.is_idle(self, account: Account, entry: Entry) -> Bool {
+  if entry.is_freed { return false }
+  is_sum = @folds[account.offset] is :sum
+  for index in 0..entry.size {
+    initial = @template.get(account.offset + index) else 0
+    if entry.total(index) != initial or (is_sum and initial != 0) { return false }
+  }
+
+  true
 }
 
 // Resets every copy of each block in the ledger. They all have to be live, and in the region.

@@ -3,8 +3,13 @@
 import ./ledger { Account, Ledger }
 import ./totals { WordTotals }
 
-// The totals of every tagged block that was live in one interval. It shares nothing with its pool.
-pub type Report { ledger: Ledger, live_totals: LiveTotals }
+// The totals of the tagged blocks that were live in one interval. It shares nothing with its pool.
+pub type Report {
+  ledger: Ledger,
+  live_totals: LiveTotals,
+  // The positions in the ledger of the accounts that have entries, or none if they all do.
+  listed: List<Size>? = none,
+}
 
 // Where a live block's totals are found.
 internal type LiveTotals = by_offset(WordTotals) | by_account(List<List<i128>>)
@@ -23,11 +28,22 @@ internal fn Report.new(take ledger: Ledger, take live_totals: LiveTotals) -> Rep
   Report { ledger, live_totals }
 }
 
-// Returns an entry for each block, in order of allocation.
+// Leaves out the blocks for which `is_skipped` is true.
+internal fn Report.skip(edit self, is_skipped: pure fn(Account, Entry) -> Bool) {
+  var listed = List<Size>()
+  for position, account in @ledger.accounts {
+    if not is_skipped(account, @entry(position)) { listed.push(position) }
+  }
+
+  @listed = listed
+}
+
+// Returns an entry for each block that wasn't skipped, in order of allocation.
 pub fn Report.entries(self) -> List<Entry> {
   claim result.size == @accounts().size
   claim every position, entry in result { @shows(position, entry) }
 
+  if @listed is some(positions) { return positions.map(position => @entry(position)) }
   List.filled_by(@ledger.accounts.size, position => @entry(position))
 }
 
