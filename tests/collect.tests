@@ -237,7 +237,7 @@ test "a block is judged by its own initial contents, and not by those that its p
   expect shown_skipping(edit pool) == "1 [9, 9] freed, 3 [9]"
 }
 
-type Step = add(u8, u16) | add_in_run(u16) | join | retire(u8, u8) | free | collect
+type Step = add(u8, u16) | add_in_run(u16) | join | retire(u8, u8) | free | collect(Bool)
 
 // A pool with one tagged counter. `counted` has its entries so far, or if the pool never collects,
 // the total that it had when it was freed.
@@ -262,8 +262,8 @@ fn Counting.apply(edit self, step: Step) {
       if not @collects { @counted = @pool.total(counter) }
       @pool.free(counter)
     }
-    :collect => if @collects {
-      @counted += @pool.collect().entries().sum(entry => entry.total())
+    :collect(skip_idle) => if @collects {
+      @counted += @pool.collect(skip_idle).entries().sum(entry => entry.total())
     }
   }
 }
@@ -277,7 +277,10 @@ test "a counter's entries add up to what it would total with no collect" (
     var pool = Pool.new(Int(workers) % 9)
     counter = pool.allocate([Int(initial)], tag: 0)
     var counting = Counting { pool, counter, collects }
-    for step in steps + [Step.free, :join, :collect, :collect] { counting.apply(step) }
+    for step in steps + [Step.free, :join, :collect(false), :collect(false)] {
+      counting.apply(step)
+    }
+
     counting.counted
   })
 

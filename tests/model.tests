@@ -170,15 +170,18 @@ fn Tracked.entry(self, is_freed: Bool) -> PlainEntry? {
 }
 
 fn World.collect(edit self) {
+  skip_idle = @rng.chance(0.5)
   var due = replace(edit @freed, [])
   for edit tracked in @blocks {
     entry = tracked.entry(is_freed: false) else continue
-    due.push((tracked.serial, entry))
+    is_idle = entry.totals == tracked.initial.map(word => i128(word))
+    has_counts = tracked.fold is :sum and entry.totals.any(total => total != 0)
+    if not skip_idle or not is_idle or has_counts { due.push((tracked.serial, entry)) }
     fresh = tracked.initial.map(word => if tracked.fold is :sum | :discard { 0 } else { word })
     tracked.copies = Map.of(@workers, worker => (worker, fresh))
   }
 
-  @reports.push((@pool.collect(), due.sorted_by(pair => pair.0).map(pair => pair.1)))
+  @reports.push((@pool.collect(skip_idle), due.sorted_by(pair => pair.0).map(pair => pair.1)))
 }
 
 // `compare` then checks each `total` against the model.
