@@ -1,5 +1,6 @@
 // What `Pool.collect` returns.
 
+import parallel
 import ./ledger { Account, Ledger }
 import ./totals { WordTotals }
 
@@ -30,9 +31,13 @@ internal fn Report.new(take ledger: Ledger, take live_totals: LiveTotals) -> Rep
 
 // Leaves out the blocks for which `is_skipped` is true.
 internal fn Report.skip(edit self, is_skipped: pure fn(Account, Entry) -> Bool) {
+  skipped = parallel.filled_by(@ledger.accounts.size, position => {
+    is_skipped(@ledger.accounts[position], @entry(position))
+  })
+
   var listed = List<Size>()
-  for position, account in @ledger.accounts {
-    if not is_skipped(account, @entry(position)) { listed.push(position) }
+  for position, is_left_out in skipped {
+    if not is_left_out { listed.push(position) }
   }
 
   @listed = listed
