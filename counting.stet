@@ -1,6 +1,6 @@
 // Claims that every count is reported exactly once. What's due for a tagged :sum block only grows
 // by what's added to it, and by its initial contents when a worker joins. `collect` reports all of
-// that, and leaves nothing due.
+// that, even if it skips idle blocks, and leaves nothing due.
 //
 // Each claim is on a function that makes one kind of call. Nothing calls these.
 
@@ -22,12 +22,20 @@ spec fn Pool.has_gained(self, was: Pool, gain: fn(Account, Int) -> Int) -> Bool 
   }
 }
 
-fn collecting_reports_all_that_is_due(edit pool: Pool) -> Report {
+fn collecting_reports_all_that_is_due(edit pool: Pool, skip_idle: Bool) -> Report {
   spec was = old pool
 
   proved require was.is_valid()
   claim every position, account in was.ledger.accounts {
     every index in 0..account.size { result.get(position, index) == was.due(account, index) }
+  }
+
+  // A block that has closed, or has a count, is never left out.
+  claim every position, account in was.ledger.accounts {
+    result.positions().has(position)
+      or (account.is_live() and every index in 0..account.size {
+        not was.is_counted(account) or was.due(account, index) == 0
+      })
   }
 
   claim every account in pool.ledger.accounts {
@@ -36,7 +44,7 @@ fn collecting_reports_all_that_is_due(edit pool: Pool) -> Report {
     }
   }
 
-  collected = pool.collect()
+  collected = pool.collect(skip_idle)
   prove every account in pool.ledger.accounts {
     every index in 0..account.size {
       not pool.is_counted(account) or pool.due(account, index) == 0

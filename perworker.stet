@@ -374,6 +374,13 @@ pub fn Pool.collect(edit self, skip_idle: Bool = false) -> Report {
     }
   }
 
+  // Each of those blocks has an entry, in the same order, unless it's idle and that's skipped.
+  claim if not skip_idle {
+    result.positions() == range_list(0, was.ledger.accounts.size)
+  }
+
+  claim if skip_idle and was.is_valid() { result.positions() == was.unskippable_positions() }
+
   // Nothing is left of the blocks that were freed.
   claim @ledger.accounts == was.ledger.accounts.filter(account => account.is_live())
   claim @ledger.freed_totals.is_empty()
@@ -390,12 +397,12 @@ pub fn Pool.collect(edit self, skip_idle: Bool = false) -> Report {
   claim identical(self, Pool { ..was, region: @region, nursery: @nursery, ledger: @ledger })
 
   @move_out()
+  proof same_copies_report_alike(self, was)
   live_totals = @live_totals()
+  listed = if skip_idle { @positions_not_idle(live_totals) } else { none }
   ended = replace(edit @ledger, @ledger.carried_forward())
   @reset_tagged()
-  var collected = Report.new(ended, live_totals)
-  if skip_idle { collected.skip((account, entry) => @is_idle(account, entry)) }
-  collected
+  Report.new(ended, live_totals, listed)
 }
 
 // Adds a worker, whose copy of each block has that block's initial contents.
@@ -577,14 +584,34 @@ fn Pool.live_totals(self) -> LiveTotals {
   }))
 }
 
-// Whether a report may leave out this entry. A `:sum` block is reset to zeros, so any other total
-// is a count that would be lost, even if it equals the initial value.
-fn Pool.is_idle(self, account: Account, entry: Entry) -> Bool {
-  if entry.is_freed { return false }
+// Returns the positions in the ledger of the blocks that aren't idle.
+fn Pool.positions_not_idle(self, totals: LiveTotals) -> List<Int> {
+  claim if @is_valid() and @has_totals(totals) { result == @unskippable_positions() }
+
+  are_idle = parallel.filled_by(@ledger.accounts.size, position => @is_idle(position, totals))
+  var positions = List<Int>()
+  for position in 0..are_idle.size {
+    if not are_idle[position] { positions.push(position) }
+  }
+
+  positions
+}
+
+// A `:sum` block is reset to zeros, so any other total is a count that would be lost if the block
+// were left out, even if it equals the initial value.
+fn Pool.is_idle(self, position: Size, totals: LiveTotals) -> Bool {
+  claim if @is_valid() and @has_totals(totals) {
+    result == @is_skippable(@ledger.accounts[position])
+  }
+
+  proof accounts_are_of_tagged_blocks(self)
+  account = @ledger.accounts[position]
+  if not account.is_live() { return false }
   is_sum = @folds[account.offset] is :sum
-  for index in 0..entry.size {
+  for index in 0..account.size {
+    total = totals.at(position, account, index)
     initial = @template.get(account.offset + index) else 0
-    if entry.total(index) != initial or (is_sum and initial != 0) { return false }
+    if total != initial or (is_sum and total != 0) { return false }
   }
 
   true

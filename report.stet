@@ -1,6 +1,5 @@
 // What `Pool.collect` returns.
 
-import parallel
 import ./ledger { Account, Ledger }
 import ./totals { WordTotals }
 
@@ -9,7 +8,7 @@ pub type Report {
   ledger: Ledger,
   live_totals: LiveTotals,
   // The positions in the ledger of the accounts that have entries, or none if they all do.
-  listed: List<Size>? = none,
+  listed: List<Int>?,
 }
 
 // Where a live block's totals are found.
@@ -25,28 +24,28 @@ pub type Entry {
 
 type Words = narrow([Int]) | wide([i128])
 
-internal fn Report.new(take ledger: Ledger, take live_totals: LiveTotals) -> Report {
-  Report { ledger, live_totals }
+internal fn Report.new(
+  take ledger: Ledger,
+  take live_totals: LiveTotals,
+  take listed: List<Int>?,
+) -> Report {
+  Report { ledger, live_totals, listed }
 }
 
-// Leaves out the blocks for which `is_skipped` is true.
-internal fn Report.skip(edit self, is_skipped: pure fn(Account, Entry) -> Bool) {
-  skipped = parallel.filled_by(@ledger.accounts.size, position => {
-    is_skipped(@ledger.accounts[position], @entry(position))
-  })
+// Returns the total of one word of the live block whose account is at `position`.
+internal inline fn LiveTotals.at(self, position: Size, account: Account, index: Size) -> i128 {
+  claim @get(position, account, index) == result
 
-  var listed = List<Size>()
-  for position, is_left_out in skipped {
-    if not is_left_out { listed.push(position) }
+  match self {
+    :by_offset(totals) => totals.at(account.offset + index)
+    :by_account(totals) => totals[position][index]
   }
-
-  @listed = listed
 }
 
 // Returns an entry for each block that wasn't skipped, in order of allocation.
 pub fn Report.entries(self) -> List<Entry> {
-  claim result.size == @accounts().size
-  claim every position, entry in result { @shows(position, entry) }
+  claim result.size == @positions().size
+  claim every number, entry in result { @shows(@positions()[number], entry) }
 
   if @listed is some(positions) { return positions.map(position => @entry(position)) }
   List.filled_by(@ledger.accounts.size, position => @entry(position))
@@ -91,10 +90,15 @@ pub fn Entry.totals(self) -> List<i128> {
 
 // The definitions below are only for claims.
 
-// The blocks that a report has entries for.
+// The blocks that a report has totals for.
 internal spec fn Report.accounts(self) -> [Account] { @ledger.accounts }
 
-// One of the totals of the entry at `position`.
+// The positions among those of the blocks that it has entries for.
+internal spec fn Report.positions(self) -> [Int] {
+  if @listed is some(positions) { positions } else { range_list(0, @ledger.accounts.size) }
+}
+
+// One of the totals of the block at `position`.
 internal spec fn Report.get(self, position: Int, index: Int) -> Int? {
   account = @ledger.accounts.get(position) else return none
   if account.is_live() {

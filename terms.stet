@@ -50,6 +50,33 @@ spec fn Pool.due(self, account: Account, index: Int) -> Int {
   }
 }
 
+// Whether `skip_idle` should leave a tagged block out of the next report, as things stand.
+spec fn Pool.is_skippable(self, account: Account) -> Bool {
+  request = @request_for(@block_of(account))
+  account.is_live() and every index in 0..account.size {
+    total = @due(account, index)
+    request.initial.get(index) == total and (request.fold is not :sum or total == 0)
+  }
+}
+
+// The positions in the ledger of all the other blocks, in order.
+spec fn Pool.unskippable_positions(self) -> [Int] {
+  opaque
+
+  range_list(0, @ledger.accounts.size).filter(position => {
+    @ledger.accounts.get(position) is some(account) and not @is_skippable(account)
+  })
+}
+
+// Whether `totals` has what's due for each live tagged block.
+spec fn Pool.has_totals(self, totals: LiveTotals) -> Bool {
+  every position, account in @ledger.accounts {
+    not account.is_live() or every index in 0..account.size {
+      totals.get(position, account, index) == @due(account, index)
+    }
+  }
+}
+
 // What `collect` should leave in one word of each copy of a tagged block.
 spec fn Request.fresh_word(self, index: Int) -> Int {
   if @fold is :sum | :discard { 0 } else { @initial.get(index) else 0 }
@@ -190,4 +217,31 @@ pub proof fn accounts_are_of_tagged_blocks(pool: Pool) {
       }
     }
   }
+}
+
+// A report doesn't depend on where the copies are kept.
+proof fn same_copies_report_alike(pool: Pool, was: Pool) {
+  require identical(pool, Pool { ..was, region: pool.region, nursery: pool.nursery })
+  require every block: Block {
+    if was.has(block) { pool.keeps(was, block) }
+  }
+
+  claim not was.is_valid() or every account in was.ledger.accounts {
+    every index in 0..account.size { pool.due(account, index) == was.due(account, index) }
+  }
+
+  claim if was.is_valid() { pool.unskippable_positions() == was.unskippable_positions() }
+
+  if not was.is_valid() { return }
+  accounts_are_of_tagged_blocks(was)
+  kept_blocks_have_same_columns(pool, was)
+  accounts = was.ledger.accounts
+  prove every account in accounts { pool.is_skippable(account) == was.is_skippable(account) }
+  filter_same(
+    range_list(0, accounts.size),
+    position => pool.ledger.accounts.get(position) is some(account)
+      and not pool.is_skippable(account),
+    position => was.ledger.accounts.get(position) is some(account)
+      and not was.is_skippable(account),
+  )
 }
