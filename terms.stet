@@ -236,7 +236,6 @@ proof fn same_copies_report_alike(pool: Pool, was: Pool) {
   accounts_are_of_tagged_blocks(was)
   kept_blocks_have_same_columns(pool, was)
   accounts = was.ledger.accounts
-  prove every account in accounts { pool.is_skippable(account) == was.is_skippable(account) }
   filter_same(
     range_list(0, accounts.size),
     position => pool.ledger.accounts.get(position) is some(account)
