@@ -31,10 +31,12 @@ fn main() {
   Console.print("{pool.total(hits)}")
   pool.free(hits)
   for entry in pool.collect().entries() { Console.print("{entry.tag} {entry.totals()}") }
+  _ = pool.allocate([0], tag: 2)
+  Console.print("{pool.collect(skip_idle: true).entries().size}")
 }
 END
 
 stet add "$package" local/perworker
 stet prove
 test ! -e proofs/found  # Any long search would have been saved there.
-test "$(stet run)" = "$(printf '88\n1 [88]')"
+test "$(stet run)" = "$(printf '88\n1 [88]\n0')"
