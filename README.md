@@ -38,7 +38,7 @@ Sizes count words, and a word is a 64-bit Int.
 | `pool.copy_of(block, worker)` | Between runs, finds any worker's copy, to read or change. |
 | `pool.total(block, index)` | Gives one word's total by the block's fold, exactly, as an i128. |
 | `pool.totals()` | Works out the total of every word of every block at once, on several threads, for a report on the whole pool. Read the result with `.total(block, index)`, which panics for a block that was allocated after the call. It takes as much memory as one worker's copies. If a sum in a `:sum` or `:discard` block overflows a word, it takes twice that, and three times during the call. |
-| `pool.collect()` | Ends an interval. It returns a `Report` of the tagged blocks, including those that were freed in it, and resets the live ones. It never fails. |
+| `pool.collect(skip_idle)` | Ends an interval. It returns a `Report` of the tagged blocks, including those that were freed in it, and resets the live ones. `skip_idle` is false by default, and leaves idle blocks out of the report. It never fails. |
 | `pool.join()` | Adds a `Worker`, who sees every block's initial contents. |
 | `pool.retire(worker, survivor)` | Folds one worker's copies into another's. It fails with `:unknown_worker`, `:same_worker` or `:overflow`. |
 | `pool.workers()`, `pool.rank_of(worker)` | Lists the workers, or finds one's position in that list. A retirement can change a rank, so keep the `Worker`. |
@@ -87,13 +87,20 @@ fn main() {
 }
 ```
 
-`report.entries()` has an `Entry` for each tagged block that was live at any time in the interval, in order of allocation, even if blocks share a tag. An entry has `tag`, `size` and `is_freed`. `entry.total(index)` gives one word's total as an i128, and `entry.totals()` lists them all. They're what `pool.total` would have given just before the `collect`, or just before the block was freed. Nothing that happens to the pool later changes a report. An entry borrows from its report, so keep the report.
+Unless idle blocks are skipped, `report.entries()` has an `Entry` for each tagged block that was live at any time in the interval, in order of allocation, even if blocks share a tag. An entry has `tag`, `size` and `is_freed`. `entry.total(index)` gives one word's total as an i128, and `entry.totals()` lists them all. They're what `pool.total` would have given just before the `collect`, or just before the block was freed. Nothing that happens to the pool later changes a report. An entry borrows from its report, so keep the report.
 
 The same call resets every copy of each live tagged block, to zeros for `:sum` and `:discard`, and otherwise to the block's initial contents. A worker who joins later still gets the initial contents, which count in that interval. A block with no tag is never reported or reset.
 
 **A freed tagged block takes memory until the next `collect`,** so a program that uses tags and never collects grows without limit. It takes 48 bytes, and 16 more for each word, however many workers there are. Neither `usage` nor `max_chunks` counts that.
 
 A report takes over that memory. If more than an eighth of the pool's words are in live tagged blocks, it also takes as much as `totals` does, and otherwise an amount in proportion to those blocks.
+
+### Leaving out idle blocks
+`pool.collect(skip_idle: true)` leaves out each live block that's *idle*, which means that the total of each of its words equals that word's initial value. That goes for every fold, with or without workers. If any word differs, the block gets its whole entry. A freed block is never idle.
+
+The entries that remain are just as they'd be in a plain report, and in the same order, and there may be none. A block that's left out is still reset, keeps its tag, and can be in any later report. The option applies to one call, so a program may mix both kinds. It doesn't make the report take less memory.
+
+**A `:sum` block that doesn't start as zeros is never left out.** It's reset to zeros, so if it starts as [5], a total of 5 is a count that would be lost, and a total of 0 differs from its initial value. A `:discard` block is also reset to zeros, and is only left out when its totals equal its initial contents.
 
 ### A run that fails
 If a worker fails, so does `run`, and some of the others may not have run. It keeps the updates that it made, so **running the batch again counts them twice.**
@@ -149,6 +156,14 @@ The same load can report by interval, with every block tagged (`streams 2000 100
 
 Most of the difference is in `free`, which has to read every worker's copy of a tagged block before its words are reused. `collect` also does some work for each block, so in a pool of nothing but tagged counters it takes three to five times as long as by hand: 42 ms for a million, with 16 workers. With few tags it's quicker, since it only visits those blocks.
 
+bench/idle.stet has 16 workers and 10,000 streams too, but in each interval only 1,000 have traffic, and 100 others close. Skipping idle blocks adds about 0.2 ms, or 5%, to a `collect`. These are medians of five runs, each with 200 intervals of both kinds:
+
+| | Plain | With `skip_idle` |
+|-|-:|-:|
+| Entries in a report | 40,000 | 4,400 |
+| Ending an interval | 4.4 ms | 4.6 ms |
+| Reading every word of its report | 1.5 ms | 0.25 ms |
+
 bench/main.stet times each call, with four workers:
 
 | | 10,000 live blocks | 1,000,000 live blocks |
@@ -170,9 +185,10 @@ These hold for calls that return. Apart from the first, they're about a pool's o
 - **Placement.** A request goes to the first gap that holds it in the fullest chunk that has one, and a tie goes to the oldest chunk. That's so for each way of finding a chunk. A chunk is added only if none fits, and `:full` is only given if the pool also has `max_chunks`. `free` gives back just the block's words. Each chunk's hints, which `usage` reports, are exact.
 - **Refusals.** A refused `allocate` or `retire` changes nothing. After an `:overflow` a copy may have moved out of the nursery, with the same values.
 - **Totals.** For every fold, and with or without workers, `total` is what the table of totals says, and `totals` gives what `total` would have at the call. A minimum or a maximum is one of the copies, and a `:bit_or` has just their bits.
-- **Reports.** A report has one entry for each tagged block that was live in its interval, in order of allocation, with the block's tag and whether it was freed. Its totals are what `total` would have given just before the `collect` or the `free`. A freed block is in no later report.
-- **Starting afresh.** `collect` resets every copy of each live tagged block as described above. It changes no block that has no tag, and no worker, rank or placement.
-- **Counting once.** What a tagged `:sum` block has yet to report grows by just what's added to it through `copy_of`, and by its initial contents when a worker joins while it's live. `allocate`, `free`, `retire` and `totals` leave that amount alone, and `collect` reports all of it and leaves zero. That's proved one call at a time (counting.stet). Additions in `run` are only tested.
+- **Reports.** A plain report has one entry for each tagged block that was live in its interval, in order of allocation, with the block's tag and whether it was freed. Its totals are what `total` would have given just before the `collect` or the `free`. A freed block is in no later report.
+- **Skipping.** With `skip_idle`, a report has those same entries in the same order, less just the ones that are to be left out as described above. A freed block, or a `:sum` block with a total that isn't 0, always has its entry.
+- **Starting afresh.** `collect` resets every copy of each live tagged block as described above, even one that it leaves out. It changes no block that has no tag, and no worker, rank or placement.
+- **Counting once.** What a tagged `:sum` block has yet to report grows by just what's added to it through `copy_of`, and by its initial contents when a worker joins while it's live. `allocate`, `free`, `retire` and `totals` leave that amount alone, and `collect` reports all of it and leaves zero, with or without `skip_idle`. That's proved one call at a time (counting.stet). Additions in `run` are only tested.
 - **Private copies.** `copy_of` gives the worker's own copy, and a write there changes no other. In `run`, a worker finds its own copy of every block, and what it writes over `mine` becomes its own lane. Those are proved of two closures, one that reads all of `mine` and one that overwrites it (laws.stet). Other closures are only tested.
 - **Cache lines.** Different workers' lanes never share a line of 64 or 128 bytes with each other or with what's around them, in the region or the nursery, however those are aligned.
 
@@ -183,8 +199,9 @@ The claims are on the calls in perworker.stet, and terms.stet defines their word
 - That a `run` keeps the words that a worker doesn't write, even if it fails. Random histories of every call are compared with a plain model (tests/model.tests).
 - No update is lost on real threads, with 20,000 blocks (test/threads.stet), or under the streaming service's load (test/streams.sh).
 - Every fold's totals are right with real threads and vector instructions, in 20,000 blocks whose workers retire (test/folds.stet).
-- Over a whole history, with additions in `run` too, a counter's entries add up to its total in a pool that never collects (tests/collect.tests). The streaming service's 30 reports show all of its 48,000,000 packets (test/streams.sh).
+- Over a whole history, with additions in `run` and both kinds of report, a counter's entries add up to its total in a pool that never collects (tests/collect.tests). The streaming service's 30 reports show all of its 48,000,000 packets (test/streams.sh).
 - Every fold's reports and resets are right with real threads and vector instructions (test/intervals.stet).
+- Skipping leaves the right number of entries and packets for 10,000 streams, on real threads (test/idle.sh).
 - A freed tagged block keeps just one total for each word, however many workers there are (perworker.tests).
 - Only a `:sum` or `:discard` block can make `totals` take extra memory, and no longer once it's freed (totals.tests, perworker.tests).
 - A large unit doesn't make `allocate` and `free` much slower for small blocks (test/large_units.stet).
