@@ -176,23 +176,27 @@ With a unit of millions of words, allocating and freeing a small block takes abo
 An update to a counter that's in the cache takes each worker 1.4 ns, against 2.5 ns if the copies are packed side by side. A call of `run` costs about 800 ns, so give it a batch of work.
 
 ## What's proved
-These hold for calls that return. Apart from the first, they're about a pool's own blocks and workers. Once a pool has been made to free a block of another with the same id, nothing is proved of its copies.
+The rules below share three limits:
+- They're about calls that don't panic, and they assume that several threads give the same results as one would.
+- Apart from the first, they're about a pool's own blocks and workers. Once a pool has freed a block of another with the same id, nothing is proved of its copies, totals or reports.
+- `run` is only proved for this project's closures, and not for yours. That the rules still hold after any other `run` is only tested.
 
-- **Foreign handles.** A pool's id never changes, and its blocks, workers and totals carry it. `free`, `copy_of` and both kinds of `total` never return for a foreign block, since they check it on every call. A foreign worker is never one of the pool's, so it has no rank, `copy_of` never returns for it, and `retire` refuses it.
-- **Retiring.** `retire` keeps the total of every word of every block that isn't `:discard`. The survivor gets each block's fold of the two copies, and the other workers keep theirs. It succeeds exactly when it names two different workers of the pool and every sum fits in a word.
+The rules are:
+- **Foreign handles.** A pool's id never changes, and its blocks, workers and totals carry it. `free`, `copy_of` and both kinds of `total` never accept a foreign block, since they check it on every call. A foreign worker has no rank, `copy_of` never accepts it, and `retire` refuses it.
+- **Retiring.** `retire` keeps the total of every word of every block that isn't `:discard`. The survivor gets each block's fold of the two copies, and the other workers keep theirs. It succeeds exactly when it names two different workers of the pool, and each sum of their copies of a `:sum` block fits in a word.
 - **Joining.** A new worker's copy of each block has the contents that the block was allocated with, and the other workers keep their values.
 - **Allocating.** A new block has its initial contents in every worker's copy. No two blocks overlap, and `allocate`, `free` and `totals` leave every other copy as it was, even as the pool grows.
-- **Placement.** A request goes to the first gap that holds it in the fullest chunk that has one, and a tie goes to the oldest chunk. That's so for each way of finding a chunk. A chunk is added only if none fits, and `:full` is only given if the pool also has `max_chunks`. `free` gives back just the block's words. Each chunk's hints, which `usage` reports, are exact.
-- **Refusals.** A refused `allocate` or `retire` changes nothing. After an `:overflow` a copy may have moved out of the nursery, with the same values.
-- **Totals.** For every fold, and with or without workers, `total` is what the table of totals says, and `totals` gives what `total` would have at the call. A minimum or a maximum is one of the copies, and a `:bit_or` has just their bits.
+- **Placement.** A request goes to the first gap that holds it in the fullest chunk that has one, and a tie goes to the oldest chunk. A chunk is added only if none fits, and `:full` is only given if none fits and the pool has reached `max_chunks`. `free` gives back just the block's words, and `usage` is exact.
+- **Refusals.** A refused `allocate` or `retire` changes nothing that a caller can see.
+- **Totals.** `total` follows the table under [Totals](#totals), for every fold, with or without workers. `totals` gives what `total` would have at the call. If there are workers, a `:min` or `:max` total is one of their values, and a `:bit_or` total has just their bits.
 - **Reports.** A plain report has one entry for each tagged block that was live in its interval, in order of allocation, with the block's tag and whether it was freed. Its totals are what `total` would have given just before the `collect` or the `free`. A freed block is in no later report.
-- **Skipping.** With `skip_idle`, a report has those same entries in the same order, less just the ones that are to be left out as described above. A freed block, or a `:sum` block with a total that isn't 0, always has its entry.
-- **Starting afresh.** `collect` resets every copy of each live tagged block as described above, even one that it leaves out. It changes no block that has no tag, and no worker, rank or placement.
-- **Counting once.** What a tagged `:sum` block has yet to report grows by just what's added to it through `copy_of`, and by its initial contents when a worker joins while it's live. `allocate`, `free`, `retire` and `totals` leave that amount alone, and `collect` reports all of it and leaves zero, with or without `skip_idle`. That's proved one call at a time (counting.stet). Additions in `run` are only tested.
-- **Private copies.** `copy_of` gives the worker's own copy, and a write there changes no other. In `run`, a worker finds its own copy of every block, and what it writes over `mine` becomes its own lane. Those are proved of two closures, one that reads all of `mine` and one that overwrites it (laws.stet). Other closures are only tested.
-- **Cache lines.** Different workers' lanes never share a line of 64 or 128 bytes with each other or with what's around them, in the region or the nursery, however those are aligned.
+- **Skipping.** With `skip_idle`, a report has those same entries in the same order, except for the [idle blocks](#leaving-out-idle-blocks). A freed block, or a `:sum` block with a total that isn't 0, always has its entry.
+- **Starting afresh.** `collect` resets every copy of each live tagged block, even one that it leaves out, to zeros for `:sum` and `:discard`, and otherwise to its initial contents. It changes no block that has no tag, and no worker, rank or placement.
+- **Counting once.** `collect` reports all that a tagged `:sum` block has counted, with or without `skip_idle`, and leaves it at zero. Until then, adding through `copy_of` raises that count by just the amount, and a join raises a live block's by its initial contents. `allocate`, `free`, `retire` and `totals` leave it alone. That's proved one call at a time (counting.stet). Additions in `run` are only tested.
+- **Private copies.** `copy_of` gives the worker's own copy, and a write there changes no other. In `run`, a worker reads and writes its own copies. That's proved for a closure that reads all of `mine`, and for one that overwrites all of it (laws.stet).
+- **Cache lines.** No worker's copy shares a line of 64 or 128 bytes with another worker's, or with the program's other data, however the memory is aligned.
 
-The claims are on the calls in perworker.stet, and terms.stet defines their words. Most rest on `is_valid`, which `Pool.new` establishes and every call keeps. For `run`, that's proved of the closures in this project. The proofs take a parallel loop to give the results of a plain one.
+The claims are on the calls in perworker.stet, and terms.stet defines their words.
 
 ## What's only tested
 - That proper calls return, with no panic or endless loop.
