@@ -1,5 +1,67 @@
 # Reviews
 
+## 2027-01-09, of 82be623
+This looked where the review below didn't, and found two bugs, both about memory. No wrong total, report or placement was found. The code is the same as it was then, and that review's bug still happens.
+
+### Bug: a pool of 4 MB runs out of memory under a limit of 64 MB
+Make a project as in the review below, and put this in src/main.stet:
+
+```stet
+import local/perworker { Options, Pool }
+import tasks
+
+fn count(counters: Size) -> i128 {
+  var pool = Pool.new(16, Options { max_chunks: 40 })
+  blocks = List.filled_by(counters, _ => pool.allocate([1]))
+  blocks.sum(block => pool.total(block))
+}
+
+fn count_within(counters: Size, megabytes: Int) -> i128 {
+  tasks.isolated(limits: tasks.Limits { memory: megabytes << 20 }, () => count(counters))
+}
+
+fn main() {
+  Console.print("{count_within(30_720, megabytes: 8)}")
+  Console.print("{count_within(30_721, megabytes: 64)}")
+}
+```
+
+**The right answer:** 491520 and then 491536. The copies take 4 MB, `max_chunks` keeps them to about 5 MB, and with one counter fewer the job fits in 8 MB. So does a pool of 40,000 counters that starts with one worker and is then joined by 15.
+
+**What it did:** it printed 491520, and then `allocate` was stopped and the program exited with 1, both in `stet run` and in a release. It needs a limit of about 72 MB.
+
+```text
+task stopped: Memory (its limit is 65536 KB, and it's using 5501 KB and asked for 65536 KB more)
+```
+
+The process's limit is hit in the same way. That comes from `STET_MEMORY`, or from a container. These pools had 16 workers and 40,000 counters each, and were filled in a `locked port`'s method, called from `tasks.isolated`:
+- With `STET_MEMORY=512M`, the eighth pool was stopped, "with 453 MB in use". The process never had more than 50 MB resident. Twelve pools of 30,000 counters were fine.
+- With `STET_MEMORY=32M`, the first pool ended the whole process, with exit code 102.
+
+### Minor bug: a report takes more memory for freed blocks than README.md says
+In `Pool.new(16)`, keep one tagged counter, allocate and free 5 million others with tags, and call `collect`.
+
+**The right answer:** memory stays at about 319 MB. README.md says that the report takes over the freed blocks' memory, and otherwise takes an amount in proportion to the live tagged blocks, of which there's one.
+
+**What it did:** resident memory went from 319 MB to 436 MB, which is 24 more bytes for each freed block. `entries()` then took it to 671 MB, a cost that README.md doesn't mention. All of it was given back once the report was dropped.
+
+### For the owner to decide
+This gap, which NOTES.md names, adds to the seven in the review below.
+- **A dropped handle silently keeps its block, and no report ever says that it closed.** With `max_chunks: 1`, repeating `streams["news"] = pool.allocate([0], tag: 1)` compiled with no warning, and was refused with `:full` after 1,024 times. The program had one handle, and the report had 1,024 live entries. Should a `Block` have to be freed?
+
+### What was tried
+None of the programs is committed.
+- One pool behind a `locked port`, with 16 tasks on four cores making 80,000 random calls. The reports added up to exactly what was counted.
+- A `run` that panics or passes a CPU limit inside `tasks.isolated`, and pools that are used afterward.
+- Closures that fail with two types, return early, return pools of their own or recurse 30,000 deep, with 0 to 16 workers.
+- That `run` really uses every core, with 1 to 64 workers and units as small as one word.
+- Passing one copy as another's contents while the pool grows, a `Worker` as a map's key, and `max_chunks: 0`.
+- README.md's figures for memory, which are right for `totals` and for freed blocks.
+- The three benchmarks. bench/streams.stet took 7.6 s to 9.4 s against README.md's 3.9 s, but README.md records a day as slow, so that isn't counted as a bug. Skipping added 6% to 12% to a `collect`.
+- Times for 2,700 chunks that each have a different largest gap (3.6 µs to allocate and free), for 10 to 130,000 tags among a million counters, and for retiring 1,023 workers.
+- Releasing the package, README.md's examples, and four importers that rely on its claims. Those four use `run`, `join`, `retire`, `copy_of` and `skip_idle`, but not `free`, and were all released.
+- The project's tests with `--js`, `--wasm`, `--optimized`, `--coverage` and `--for 3m`, which all passed.
+
 ## 2027-01-09, of 039a5f7
 There's one bug, which stops an importer's release. No wrong total, report or placement was found.
 
