@@ -1,6 +1,7 @@
 # Notes
 
 ## Open questions
+- **Is it enough that an importer's release checks the package's proofs by itself?** The ticket says that a program "is released without proving any of the package's claims". But Stet proves a package's claims again in each program that relies on one, unless the package is published and that program trusts it (Stet's SPEC.md, 15.6 and 18.2), and a package can't turn that off. So rule 10 is about what the program's author has to do.
 - **Should `skip_idle` ever leave out a `:sum` block that doesn't start as zeros?** The ticket calls a block idle if its totals equal its initial contents. But `collect` resets a `:sum` block to zeros, so a counter that starts as [5] and then counts 5 would be left out, and lose those 5. That breaks rule 8, so it gets its entry. When it's quiet it totals 0, which the ticket doesn't call idle, so such a block is in every report. Calling a `:sum` block idle when its totals are all 0 would leave it out then, and lose nothing.
 
 ## Rules that must always hold
@@ -13,6 +14,7 @@
 7. A pool never takes a block or a worker from a pool with a different id for one of its own.
 8. Every count is reported exactly once. If workers only add to a tagged `:sum` block, its entries so far, plus what it has yet to report, come to just what it would have totaled with no `collect`, through any joins, retirements and its own `free`.
 9. `collect` never changes a block that has no tag.
+10. A program that imports the package is released without its author proving any of the package's claims, whichever calls it makes and whichever claims it relies on.
 
 ## Other rules
 - The fullest chunk is the one with the fewest free words, and a tie goes to the oldest. Within it, a block takes the start of the first gap that holds it.

@@ -198,6 +198,8 @@ The rules are:
 
 The claims are on the calls in perworker.stet, and terms.stet defines their words.
 
+**A program that imports the package owes none of these proofs.** If it relies on no claim, its release proves none. If it relies on one, through a `must` line or a claim of its own, Stet checks the package's proofs again by itself, which takes 15 to 30 s on four cores the first time, and needs nothing from the program's author. Stet only skips that for a copy from `stet publish` that the program marks as `trusted`.
+
 ## What's only tested
 - That proper calls return, with no panic or endless loop.
 - That a `run` keeps the words that a worker doesn't write, even if it fails. Random histories of every call are compared with a plain model (tests/model.tests).
@@ -210,7 +212,7 @@ The claims are on the calls in perworker.stet, and terms.stet defines their word
 - Only a `:sum` or `:discard` block can make `totals` take extra memory, and no longer once it's freed (totals.tests, perworker.tests).
 - A large unit doesn't make `allocate` and `free` much slower for small blocks (test/large_units.stet).
 - A second `free` of a block, or a use of its handle after the first, doesn't compile (test/misuse.sh).
-- A program that imports the package doesn't have to prove any of its claims (test/importer.sh).
+- A program that relies on none of the package's claims proves none (test/importer.sh). One that relies on those of any call has nothing to mend (test/release.sh, test/importer_claims.sh), and no proof needs a saved file or the longer search (test/short_proofs.sh).
 
 ## What's checked at run time
 These panic, as tests/misuse.tests shows:

@@ -24,6 +24,15 @@ pub fn Bitmap.gap_starts(self, index: Size) -> u64 {
   ~@used[index] & ((@used[index] <<% 1) | (previous >> 63))
 }
 
+// Returns where an item's last gap starts. The item has to have one.
+pub inline fn Bitmap.last_gap_start(self, index: Size) -> Int {
+  claim every word in index * 64..index * 64 + 64 {
+    if @gap_at(word) > 0 { word <= result < index * 64 + 64 and @gap_at(result) > 0 }
+  }
+
+  index * 64 + @gap_starts(index).bit_width() - 1
+}
+
 // Counts the free words from `start` on, but stops at 64.
 pub fn Bitmap.short_run_from(self, start: Size) -> Size {
   require start / 64 < @used.size

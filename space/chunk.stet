@@ -151,8 +151,7 @@ inline fn Chunk.gap_start(self, end: Size) -> Size {
   prove 0 <= first <= end - 64 and @map.gap_at(first) >= 64
   prove every word in first + 1..end { @map.gap_at(word) == 0 }
   prove index == first / 64
-  prove has_bit(@map.gap_starts(index), first % 64)
-  index * 64 + @map.gap_starts(index).bit_width() - 1
+  @map.last_gap_start(index)
 }
 
 // Returns the size of the largest of some of an item's gaps, or 0 if there are none.

@@ -79,6 +79,10 @@ pub fn Space.reserve(edit self, size: Size) -> Size? {
   number = try @finder.fullest_that_fits(size)
   start = @chunks[number].reserve(size)
   @finder.update(number, @chunks[number])
+
+  // Without these steps it's a long search, which an importer's release would have to repeat.
+  prove start + size <= @unit_words
+  proof offsets_of_chunk(number, @unit_words)
   number * @unit_words + start
 }
 
@@ -90,6 +94,9 @@ pub fn Space.release(edit self, offset: Size, size: Size) {
   }
 
   number = offset / @unit_words
+
+  // This shortens the search too.
+  proof offsets_of_chunk(number, @unit_words)
 
   // allow(slow-guard): it tests 64 words at a time, and stops a bad handle from spoiling the map.
   @chunks[number].release(offset % @unit_words, size)
@@ -155,4 +162,15 @@ spec fn Finder.hint(self, number: Size) -> Hint {
     :many(heaps) => heaps.hint(number)
     :large(list) => list.hint(number)
   }
+}
+
+// Says which offsets are a chunk's, and where in its unit they are, without dividing.
+proof fn offsets_of_chunk(number: Size, unit_words: UnitWords) {
+  spec first = number * unit_words
+
+  claim every offset: Int {
+    (offset >= 0 and offset / unit_words == number) == (first <= offset < first + unit_words)
+  }
+
+  claim every offset in first..first + unit_words { offset % unit_words == offset - first }
 }
