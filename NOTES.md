@@ -15,11 +15,12 @@
 8. Every count is reported exactly once. If workers only add to a tagged `:sum` block, its entries so far, plus what it has yet to report, come to just what it would have totaled with no `collect`, through any joins, retirements and its own `free`.
 9. `collect` never changes a block that has no tag.
 10. A program that imports the package is released without its author proving any of the package's claims, whichever calls it makes and whichever claims it relies on.
+11. What a pool asks for, used or not, stays within three times what it holds, as README.md defines that. So one more small block never makes it ask for many times as much.
 
 ## Other rules
 - The fullest chunk is the one with the fewest free words, and a tie goes to the oldest. Within it, a block takes the start of the first gap that holds it.
 - A block never spans chunks, and its offset never changes.
-- A chunk is added only when no chunk fits. Empty chunks are kept for reuse, so a pool's memory is only returned when the pool is dropped.
+- A chunk is added only when no chunk fits. Empty chunks are kept for reuse, so freeing blocks gives no memory back.
 - A block whose handle is dropped without `free` stays reserved.
 - A pool may start with no workers, but its last worker can't retire, as there'd be no survivor.
 - Ranks run from 0 with no holes. A new worker gets the highest, and when one retires, the highest takes over its rank.

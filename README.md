@@ -102,6 +102,16 @@ The entries that remain are just as they'd be in a plain report, and in the same
 
 **A `:sum` block that doesn't start as zeros is never left out.** It's reset to zeros, so if it starts as [5], a total of 5 is a count that would be lost, and a total of 0 differs from its initial value. A `:discard` block is also reset to zeros, and is only left out when its totals equal its initial contents.
 
+### Choosing a memory limit
+**A pool asks for at most three times what it holds,** counting memory that it hasn't used yet, as a limit does. It holds:
+- 8 bytes for each word of each chunk, used or free, for each worker and once more for the initial contents. So even its first block takes a whole chunk.
+- 48 bytes for each tagged block that the next report will have, and 16 for each word of those that are freed.
+- 256 bytes for each chunk, 256 for each of the most workers that it has had at once, and 16 KB.
+
+With 16 workers and `max_chunks: 40`, and no tags, that's at most 5.6 MB, so allow 17 MB. Large pools seldom ask for more than one and a half times what they hold. Add room for your handles, which take 32 bytes each, and for any totals and reports.
+
+Empty chunks are kept, but retired workers' memory is given back as they go. That can move the copies, so during a call, the three times is of the most that the pool has held.
+
 ### A run that fails
 If a worker fails, so does `run`, and some of the others may not have run. It keeps the updates that it made, so **running the batch again counts them twice.**
 
@@ -210,6 +220,7 @@ The claims are on the calls in perworker.stet, and terms.stet defines their word
 - Skipping leaves the right number of entries and packets for 10,000 streams, on real threads (test/idle.sh).
 - A freed tagged block keeps just one total for each word, however many workers there are (perworker.tests).
 - Only a `:sum` or `:discard` block can make `totals` take extra memory, and no longer once it's freed (totals.tests, perworker.tests).
+- A pool asks for at most three times what it holds, in hundreds of shapes, as it grows, and as workers join and retire (test/memory.stet). One of 5 MB fits under a limit of 16 MB (tests/memory.tests).
 - A large unit doesn't make `allocate` and `free` much slower for small blocks (test/large_units.stet).
 - A second `free` of a block, or a use of its handle after the first, doesn't compile (test/misuse.sh).
 - A program that relies on none of the package's claims proves none (test/importer.sh). One that relies on those of any call has nothing to mend (test/release.sh, test/importer_claims.sh), and no proof needs a saved file or the longer search (test/short_proofs.sh).

@@ -115,6 +115,13 @@ pub fn Nursery.move_out(edit self, edit home: Region) {
   @clear(number => number < edits.size and edits[number])
 }
 
+// Gives an empty nursery's memory back, if retirements have left it far more lanes than `home` has.
+pub fn Nursery.trim(edit self, home: Region) {
+  claim if (old self).is_clear() { @is_clear() }
+
+  if @used == 0 and @region.lane_count > home.lane_count + home.lane_count / 2 { self = Nursery {} }
+}
+
 // Does `move_out` and then `home.map_lanes(work)`, but in one visit to each lane.
 pub inline fn Nursery.move_out_and_run<R: Owned, E>(
   edit self,

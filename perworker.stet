@@ -483,6 +483,7 @@ pub fn Pool.retire(edit self, worker: Worker, survivor: Worker) fails RetireErro
   @move_out()
   if not @region.merge_lanes(leaving, staying, @folds) { fail :overflow }
   @members.swap_remove(worker)
+  @nursery.trim(@region)
 
   prove every block: Block {
     if was.has(block) {

@@ -18,12 +18,13 @@ const padding = 16
 
 pub const line_words = 8
 
-// A list that grows bit by bit has small pages for its first 10 MB, which slows each visit to them.
-// So at 4 MB, the words move to a list with ample capacity, which has huge pages almost from its
-// start. Spare capacity takes no memory until it's used.
-const large_words = 1 << 19
-
-pub type Region { words: List<Int>, pub readonly lane_count: Size, pub readonly lane_size: Size }
+pub type Region {
+  words: List<Int>,
+  // How many words the list has room for. A memory limit counts them all, used or not.
+  capacity: Size,
+  pub readonly lane_count: Size,
+  pub readonly lane_size: Size,
+}
   claim @words.size == padding + @lane_count * (@lane_size + padding)
 
 pub fn Region.new(lane_count: Size, lane_size: Size) -> Region {
@@ -33,7 +34,7 @@ pub fn Region.new(lane_count: Size, lane_size: Size) -> Region {
   }
 
   words = List.filled(padding + lane_count * (lane_size + padding), 0)
-  Region { words, lane_count, lane_size }
+  Region { capacity: words.size, words, lane_count, lane_size }
 }
 
 pub fn Region.lane(self, number: Size) -> edit [Int] {
@@ -119,6 +120,7 @@ pub fn Region.add_lane(edit self, contents: [Int]) {
   }
 
   end = @lane_start(@lane_count + 1)
+  @make_room(end)
   @words.extend(contents)
   @words.grow_to(end, 0)
   @lane_count += 1
@@ -196,6 +198,12 @@ fn Region.swap_remove_lane(edit self, number: Size) {
 
   @words.truncate(last_start)
   @lane_count -= 1
+
+  // Some room is kept, so that replacing a worker doesn't move the words each time.
+  if @capacity > @words.size + @words.size / 2 {
+    @words.shrink_to_fit()
+    @capacity = @words.size
+  }
 }
 
 fn copy_in_parallel(edit target: [Int], source: [Int]) {
@@ -217,12 +225,7 @@ pub fn Region.widen(edit self, lane_size: Size) {
   }
 
   size = padding + @lane_count * (lane_size + padding)
-  if @words.size < large_words <= size {
-    var roomy = List<Int>()
-    roomy.reserve_exact(max(size, 16 * large_words))
-    roomy.extend(@words)
-    @words = roomy
-  }
+  @make_room(size)
 
   // Going from the last lane to the first needs no second region, which would double the peak.
   @words.grow_to(size, 0)
@@ -240,6 +243,15 @@ pub fn Region.widen(edit self, lane_size: Size) {
   }
 
   @lane_size = lane_size
+}
+
+// Makes room for `size` words in all. Left to itself, the list would double.
+fn Region.make_room(edit self, size: Size) {
+  claim identical(self, Region { ..old self, capacity: @capacity })
+
+  if size <= @capacity { return }
+  @capacity = size + size / 8
+  @words.reserve_exact(@capacity - @words.size)
 }
 
 // Lends every lane to `work` at once, on several threads, and returns the results in order.

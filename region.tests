@@ -31,7 +31,7 @@ test "a thread is lent the whole of its lane, and none of the padding" {
 test "words keep their offsets as the region becomes large" {
   var region = Region.new(3, 2)
   for number in 0..3 { region.lane(number).fill(number + 1) }
-  region.widen(large_words / 3)
+  region.widen(200_000)
   for number in 0..3 {
     expect region.lane(number)[..2] == [number + 1; 2]
     expect region.lane(number)[2..].all(word => word == 0)

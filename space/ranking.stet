@@ -16,6 +16,7 @@ pub type Ranking {
   // A bit for each heap, which is set unless that's empty.
   gaps_in_use: List<u64>,
   places_by_chunk: List<Place> = [],
+  insertions_since_trim: Size = 0,
 }
   claim @is_valid()
 
@@ -104,10 +105,22 @@ fn Ranking.insert(edit self, gap: Size, entry: Entry) {
     other == entry.chunk or @hint(other) == (old self).hint(other)
   }
 
+  @trim_if_due()
   position = @heaps_by_gap[gap].size
   @heaps_by_gap[gap].push(entry)
   @gaps_in_use[gap / 64] |= u64(1) << (gap % 64)
   sift(edit @heaps_by_gap[gap], edit @places_by_chunk, Place { gap, position }, entry)
+}
+
+// A heap keeps the room that it once needed, so as chunks move from gap to gap, every heap could
+// end up with room for all of them. Trimming this seldom adds little to each insertion.
+fn Ranking.trim_if_due(edit self) {
+  claim identical(self, Ranking { ..old self, insertions_since_trim: @insertions_since_trim })
+
+  @insertions_since_trim += 1
+  if @insertions_since_trim < @heaps_by_gap.size + @places_by_chunk.size { return }
+  @insertions_since_trim = 0
+  for edit heap in @heaps_by_gap { heap.shrink_to_fit() }
 }
 
 fn Ranking.remove(edit self, chunk: Size) {

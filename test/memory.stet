@@ -36,7 +36,7 @@ fn Watched.check(edit self, call: Call) {
   @most_workers = max(@most_workers, @workers)
   held = 8 * (@workers + 1) * @chunks * @shape.unit_words
     + 256 * (@chunks + @most_workers)
-    + 1024
+    + 16 * 1024
     + @ledger_bytes
 
   @most_held = max(@most_held, held)
@@ -102,8 +102,7 @@ fn live(shape: Shape, edit blocks: [Block?]) -> Int {
 
 fn live_within(shape: Shape, bytes: Int) -> Int {
   handle_bytes = 40 * shape.counters
-  task_bytes = 4096
-  tasks.isolated(limits: tasks.Limits { memory: bytes + handle_bytes + task_bytes }, () => {
+  tasks.isolated(limits: tasks.Limits { memory: bytes + handle_bytes }, () => {
     var blocks = List<Block?>.filled_by(shape.counters, _ => none)
     live(shape, edit blocks)
   })
@@ -117,7 +116,33 @@ fn check(shape: Shape) {
   }
 }
 
+// The count that `STET_MEMORY` limits is sampled every 10 ms.
+fn process_memory() -> Int {
+  _ = tasks.sleep(50ms)
+  runtime.read(:memory) else panic("this runtime doesn't count its memory")
+}
+
+// A task's pool only uses one thread. This one uses several, and is measured by the process's
+// count.
+fn check_process() {
+  unit_words = 1 << 19
+  at_start = process_memory()
+  var pool = Pool.new(16, Options { unit_words })
+  hits = pool.allocate([0])
+  pool.run((_, edit mine) => { mine[hits.at()] += 1 })
+  for workers in reverse 1..16 {
+    pool.retire(pool.workers()[0], survivor: pool.workers()[1])
+    if process_memory() - at_start > multiple * 8 * (workers + 1) * unit_words {
+      panic("the process didn't get a retired worker's memory back")
+    }
+  }
+
+  if pool.total(hits) != 16 { panic("a count was lost as the pool shrank") }
+}
+
 fn main() {
+  check_process()
+
   var rng = random.new(1)
   for _ in 0..400 {
     (workers, joins) = (rng.below(1 << rng.below(7)), rng.below(1 << rng.below(7)))
