@@ -229,6 +229,46 @@ test "a count that equals a :sum block's initial value is still reported" {
   expect shown_skipping(edit pool) == "1 [0, 5]"
 }
 
+test "a block that starts as [5] is idle when it's quiet, and not when it counts 5" {
+  var pool = each_pool(1)
+  blocks = [pool.allocate([5], :discard, tag: 1), pool.allocate([5], tag: 2)]
+  expect shown_skipping(edit pool) == "1 [5], 2 [5]"
+  expect shown_skipping(edit pool) == ""
+
+  for block in blocks { pool.copy_of(block, pool.workers()[0])[0] += 5 }
+  expect shown_skipping(edit pool) == "1 [5], 2 [5]"
+  expect shown_skipping(edit pool) == ""
+  expect shown(pool.collect()) == "1 [0], 2 [0]"
+
+  pool.join()
+  expect shown_skipping(edit pool) == "1 [5], 2 [5]"
+}
+
+test "a block is idle if its totals are what it's reset to, unless it's freed" {
+  var pool = each_pool(2)
+  scratch = pool.allocate([0, 3], :discard, tag: 1)
+  counter = pool.allocate([5], tag: 2)
+  _ = pool.allocate([7], :min, tag: 3)
+  expect shown_skipping(edit pool) == "1 [0, 6], 2 [10]"
+
+  workers = pool.workers()
+  pool.copy_of(scratch, workers[0]).copy_from([0, 3])
+  pool.copy_of(counter, workers[0])[0] = 4
+  pool.copy_of(counter, workers[1])[0] = -4
+  expect shown_skipping(edit pool) == "1 [0, 3]"
+
+  pool.free(counter)
+  expect shown_skipping(edit pool) == "2 [0] freed"
+}
+
+test "with no workers, a block that's reset to zeros is idle whatever it starts as" {
+  var pool = each_pool(0)
+  _ = pool.allocate([5], tag: 1)
+  _ = pool.allocate([5], :discard, tag: 2)
+  expect shown_skipping(edit pool) == ""
+  expect shown(pool.collect()) == "1 [0], 2 [0]"
+}
+
 test "a block is judged by its own initial contents, and not by those that its place once had" {
   var pool = each_pool(2)
   pool.free(pool.allocate([9, 9], :max, tag: 1))
