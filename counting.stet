@@ -30,11 +30,12 @@ fn collecting_reports_all_that_is_due(edit pool: Pool, skip_idle: Bool) -> Repor
     every index in 0..account.size { result.get(position, index) == was.due(account, index) }
   }
 
-  // A block that has closed, or has a count, is never left out.
+  // A block that has closed is never left out, and nor is a :sum or :discard block with a count.
   claim every position, account in was.ledger.accounts {
     result.positions().has(position)
       or (account.is_live() and every index in 0..account.size {
-        not was.is_counted(account) or was.due(account, index) == 0
+        was.request_for(was.block_of(account)).fold is :min | :max | :bit_or
+          or was.due(account, index) == 0
       })
   }
 

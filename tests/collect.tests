@@ -277,6 +277,17 @@ test "a block is judged by its own initial contents, and not by those that its p
   expect shown_skipping(edit pool) == "1 [9, 9] freed, 3 [9]"
 }
 
+test "an interval in which nothing happens has no entries" (
+  workers: u8,
+  requests: List<(Int, List<Int>, perworker.Fold)>,
+  skips_first: Bool,
+) {
+  var pool = Pool.new(Int(workers) % 9)
+  for (first, rest, fold) in requests { _ = pool.allocate([first] + rest, fold, tag: 1) }
+  _ = pool.collect(skips_first)
+  expect shown_skipping(edit pool) == ""
+}
+
 type Step = add(u8, u16) | add_in_run(u16) | join | retire(u8, u8) | free | collect(Bool)
 
 // A pool with one tagged counter. `counted` has its entries so far, or if the pool never collects,
