@@ -2,7 +2,6 @@
 
 ## Open questions
 - **Is it enough that an importer's release checks the package's proofs by itself?** The ticket says that a program "is released without proving any of the package's claims". But Stet proves a package's claims again in each program that relies on one, unless the package is published and that program trusts it (Stet's SPEC.md, 15.6 and 18.2), and a package can't turn that off. So rule 10 is about what the program's author has to do.
-- **Should `skip_idle` ever leave out a `:sum` block that doesn't start as zeros?** The ticket calls a block idle if its totals equal its initial contents. But `collect` resets a `:sum` block to zeros, so a counter that starts as [5] and then counts 5 would be left out, and lose those 5. That breaks rule 8, so it gets its entry. When it's quiet it totals 0, which the ticket doesn't call idle, so such a block is in every report. Calling a `:sum` block idle when its totals are all 0 would leave it out then, and lose nothing.
 
 ## Rules that must always hold
 1. Two workers' copies never share a cache line.
@@ -16,6 +15,7 @@
 9. `collect` never changes a block that has no tag.
 10. A program that imports the package is released without its author proving any of the package's claims, whichever calls it makes and whichever claims it relies on.
 11. What a pool asks for, used or not, stays within three times what it holds, as README.md defines that. So one more small block never makes it ask for many times as much.
+12. Skipping never leaves out a `:sum` or `:discard` block with a total that isn't 0.
 
 ## Other rules
 - The fullest chunk is the one with the fewest free words, and a tie goes to the oldest. Within it, a block takes the start of the first gap that holds it.
@@ -27,7 +27,7 @@
 - A fold takes the retiring worker's whole values, including the initial contents that they started from.
 - A retirement is refused if one of its sums wouldn't fit in the survivor's word, since wrapping or clamping would change the total.
 - A report has one entry for each tagged block that was live at any time in the interval, in order of allocation, apart from the idle ones if that call has `skip_idle`. Its totals are what `total` would have given just before the `collect`, or just before the block's `free`.
-- A live block is idle if each word's total equals its initial value, for every fold, and with or without workers. A freed block is never idle, and by rule 8 nor is a `:sum` block with a total that isn't 0.
+- A live block is idle if each word's total is what `collect` resets that word to, with or without workers. A freed block is never idle.
 - A block that's left out of a report keeps its tag, and can be in any later one.
 - `collect` resets each copy of a live tagged block, even one that it leaves out, to zeros for `:sum` and `:discard`, and otherwise to its initial contents. A worker who joins later still gets the initial contents.
 - What's kept for a freed tagged block counts toward neither `usage` nor `max_chunks`, doesn't grow with the number of workers, and is let go at the next `collect`.

@@ -96,11 +96,9 @@ The same call resets every copy of each live tagged block, to zeros for `:sum` a
 A report takes over that memory. If more than an eighth of the pool's words are in live tagged blocks, it also takes as much as `totals` does, and otherwise an amount in proportion to those blocks.
 
 ### Leaving out idle blocks
-`pool.collect(skip_idle: true)` leaves out each live block that's *idle*, which means that the total of each of its words equals that word's initial value. That goes for every fold, with or without workers. If any word differs, the block gets its whole entry. A freed block is never idle.
+`pool.collect(skip_idle: true)` leaves out each live block that's *idle*, which means that the total of each of its words is what `collect` resets that word to: 0 for `:sum` and `:discard`, and the initial value for the other folds. That goes for a pool with no workers too. If any word differs, the block gets its whole entry. A freed block is never idle.
 
 The entries that remain are just as they'd be in a plain report, and in the same order, and there may be none. A block that's left out is still reset, keeps its tag, and can be in any later report. The option applies to one call, so a program may mix both kinds. It doesn't make the report take less memory.
-
-**A `:sum` block that doesn't start as zeros is never left out.** It's reset to zeros, so if it starts as [5], a total of 5 is a count that would be lost, and a total of 0 differs from its initial value. A `:discard` block is also reset to zeros, and is only left out when its totals equal its initial contents.
 
 ### Choosing a memory limit
 **A pool asks for at most three times what it holds,** counting memory that it hasn't used yet, as a limit does. It holds:
@@ -200,7 +198,7 @@ The rules are:
 - **Refusals.** A refused `allocate` or `retire` changes nothing that a caller can see.
 - **Totals.** `total` follows the table under [Totals](#totals), for every fold, with or without workers. `totals` gives what `total` would have at the call. If there are workers, a `:min` or `:max` total is one of their values, and a `:bit_or` total has just their bits.
 - **Reports.** A plain report has one entry for each tagged block that was live in its interval, in order of allocation, with the block's tag and whether it was freed. Its totals are what `total` would have given just before the `collect` or the `free`. A freed block is in no later report.
-- **Skipping.** With `skip_idle`, a report has those same entries in the same order, except for the [idle blocks](#leaving-out-idle-blocks). A freed block, or a `:sum` block with a total that isn't 0, always has its entry.
+- **Skipping.** With `skip_idle`, a report has those same entries in the same order, except for the [idle blocks](#leaving-out-idle-blocks). A freed block, or a `:sum` or `:discard` block with a total that isn't 0, always has its entry.
 - **Starting afresh.** `collect` resets every copy of each live tagged block, even one that it leaves out, to zeros for `:sum` and `:discard`, and otherwise to its initial contents. It changes no block that has no tag, and no worker, rank or placement.
 - **Counting once.** `collect` reports all that a tagged `:sum` block has counted, with or without `skip_idle`, and leaves it at zero. Until then, adding through `copy_of` raises that count by just the amount, and a join raises a live block's by its initial contents. `allocate`, `free`, `retire` and `totals` leave it alone. That's proved one call at a time (counting.stet). Additions in `run` are only tested.
 - **Private copies.** `copy_of` gives the worker's own copy, and a write there changes no other. In `run`, a worker reads and writes its own copies. That's proved for a closure that reads all of `mine`, and for one that overwrites all of it (laws.stet).
@@ -217,6 +215,7 @@ The claims are on the calls in perworker.stet, and terms.stet defines their word
 - Every fold's totals are right with real threads and vector instructions, in 20,000 blocks whose workers retire (test/folds.stet).
 - Over a whole history, with additions in `run` and both kinds of report, a counter's entries add up to its total in a pool that never collects (tests/collect.tests). The streaming service's 30 reports show all of its 48,000,000 packets (test/streams.sh).
 - Every fold's reports and resets are right with real threads and vector instructions (test/intervals.stet).
+- A skipping report that comes straight after another report has no entries (tests/collect.tests).
 - Skipping leaves the right number of entries and packets for 10,000 streams, on real threads (test/idle.sh).
 - A freed tagged block keeps just one total for each word, however many workers there are (perworker.tests).
 - Only a `:sum` or `:discard` block can make `totals` take extra memory, and no longer once it's freed (totals.tests, perworker.tests).

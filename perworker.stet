@@ -362,8 +362,8 @@ pub fn Totals.total(self, block: Block, index: Int = 0) -> i128 {
 // that have been freed. Each copy of a live one then starts afresh, as zeros for `:sum` and
 // `:discard`, and otherwise as the block's initial contents.
 //
-// With `skip_idle`, the report leaves out each live block whose totals equal its initial contents,
-// though that's still reset. A `:sum` block is only left out if they're all 0, so no count is lost.
+// With `skip_idle`, the report leaves out each live block whose totals equal what it's reset to,
+// though that's still reset. So no count is lost.
 pub fn Pool.collect(edit self, skip_idle: Bool = false) -> Report {
   spec was = old self
 
@@ -598,8 +598,7 @@ fn Pool.positions_not_idle(self, totals: LiveTotals) -> List<Int> {
   positions
 }
 
-// A `:sum` block is reset to zeros, so any other total is a count that would be lost if the block
-// were left out, even if it equals the initial value.
+// Whether a block is live, and each of its totals is what `collect` resets that word to.
 fn Pool.is_idle(self, position: Size, totals: LiveTotals) -> Bool {
   claim if @is_valid() and @has_totals(totals) {
     result == @is_skippable(@ledger.accounts[position])
@@ -608,11 +607,10 @@ fn Pool.is_idle(self, position: Size, totals: LiveTotals) -> Bool {
   proof accounts_are_of_tagged_blocks(self)
   account = @ledger.accounts[position]
   if not account.is_live() { return false }
-  is_sum = @folds[account.offset] is :sum
+  resets_to_zeros = @folds[account.offset].has_summed_total()
   for index in 0..account.size {
-    total = totals.at(position, account, index)
-    initial = @template.get(account.offset + index) else 0
-    if total != initial or (is_sum and total != 0) { return false }
+    fresh = if resets_to_zeros { 0 } else { @template.get(account.offset + index) else 0 }
+    if totals.at(position, account, index) != fresh { return false }
   }
 
   true

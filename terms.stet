@@ -53,10 +53,8 @@ spec fn Pool.due(self, account: Account, index: Int) -> Int {
 // Whether `skip_idle` should leave a tagged block out of the next report, as things stand.
 spec fn Pool.is_skippable(self, account: Account) -> Bool {
   request = @request_for(@block_of(account))
-  account.is_live() and every index in 0..account.size {
-    total = @due(account, index)
-    request.initial.get(index) == total and (request.fold is not :sum or total == 0)
-  }
+  account.is_live()
+    and every index in 0..account.size { @due(account, index) == request.fresh_word(index) }
 }
 
 // The positions in the ledger of all the other blocks, in order.

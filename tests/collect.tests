@@ -218,15 +218,13 @@ test "blocks are idle in a pool with no workers, and after one joins" {
   expect shown_skipping(edit pool) == "1 [6]"
 }
 
-test "a count that equals a :sum block's initial value is still reported" {
+test "a count that equals a table's initial contents is still reported" {
   var pool = each_pool(1)
   blocks = [pool.allocate([0, 5], tag: 1), pool.allocate([0, 5], :discard, tag: 2)]
-  expect shown_skipping(edit pool) == "1 [0, 5]"
-
-  // Both have been reset to zeros, which isn't what they started as.
-  expect shown_skipping(edit pool) == "1 [0, 0], 2 [0, 0]"
+  expect shown_skipping(edit pool) == "1 [0, 5], 2 [0, 5]"
+  expect shown_skipping(edit pool) == ""
   for block in blocks { pool.copy_of(block, pool.workers()[0])[1] += 5 }
-  expect shown_skipping(edit pool) == "1 [0, 5]"
+  expect shown_skipping(edit pool) == "1 [0, 5], 2 [0, 5]"
 }
 
 test "a block that starts as [5] is idle when it's quiet, and not when it counts 5" {

@@ -174,10 +174,9 @@ fn World.collect(edit self) {
   var due = replace(edit @freed, [])
   for edit tracked in @blocks {
     entry = tracked.entry(is_freed: false) else continue
-    is_idle = entry.totals == tracked.initial.map(word => i128(word))
-    has_counts = tracked.fold is :sum and entry.totals.any(total => total != 0)
-    if not skip_idle or not is_idle or has_counts { due.push((tracked.serial, entry)) }
     fresh = tracked.initial.map(word => if tracked.fold is :sum | :discard { 0 } else { word })
+    is_idle = entry.totals == fresh.map(word => i128(word))
+    if not (skip_idle and is_idle) { due.push((tracked.serial, entry)) }
     tracked.copies = Map.of(@workers, worker => (worker, fresh))
   }
 
