@@ -1,6 +1,7 @@
-// Pools that have to fit under a memory limit.
+// How much memory pools and their reports ask for.
 
 import perworker { Options, Pool }
+import sim
 import tasks
 
 const limits = tasks.Limits { memory: 16 << 20 }
@@ -20,4 +21,29 @@ test "a pool of 4 or 5 MB fits under a limit of 16 MB" {
 
 test "it also fits if most of its workers join later" {
   expect tasks.isolated(limits, () => count(workers: 1, counters: 40_960, joins: 15)) == 655_360
+}
+
+// Makes a pool with live tagged blocks of these sizes, and frees as many tagged counters before
+// each.
+fn with_freed(workers: u8, sizes: [u8], freed_before_each: Int) -> Pool {
+  var pool = Pool.new(Int(workers) % 9)
+  for size in sizes {
+    for _ in 0..freed_before_each { pool.free(pool.allocate([1], tag: 1)) }
+    _ = pool.allocate(List.filled(Int(size) + 1, 1), tag: 2)
+  }
+
+  pool
+}
+
+test "what a plain collect asks for doesn't depend on how many blocks were freed" (
+  workers: u8,
+  sizes: List<u8>,
+  freed: u8,
+) {
+  bytes = [1, 1 + Int(freed)].map(count => {
+    var pool = with_freed(workers, sizes, freed_before_each: count)
+    sim.bytes_allocated(() => { _ = pool.collect() })
+  })
+
+  expect bytes[0] == bytes[1]
 }
