@@ -93,12 +93,12 @@ The same call resets every copy of each live tagged block, to zeros for `:sum` a
 
 **A freed tagged block takes memory until the next `collect`,** so a program that uses tags and never collects grows without limit. It takes 48 bytes, and 16 more for each word, however many workers there are. Neither `usage` nor `max_chunks` counts that.
 
-A report takes over that memory. If more than an eighth of the pool's words are in live tagged blocks, it also takes as much as `totals` does, and otherwise an amount in proportion to those blocks.
+A report takes over that memory. If more than an eighth of the pool's words are in live tagged blocks, it also takes as much as `totals` does, and otherwise an amount in proportion to those blocks, which is 100 to 200 bytes for a counter. Each call of `entries()` makes a list that takes 48 more bytes for each entry, freed or live.
 
 ### Leaving out idle blocks
 `pool.collect(skip_idle: true)` leaves out each live block that's *idle*, which means that the total of each of its words is what `collect` resets that word to: 0 for `:sum` and `:discard`, and the initial value for the other folds. That goes for a pool with no workers too. If any word differs, the block gets its whole entry. A freed block is never idle.
 
-The entries that remain are just as they'd be in a plain report, and in the same order, and there may be none. A block that's left out is still reset, keeps its tag, and can be in any later report. The option applies to one call, so a program may mix both kinds. It doesn't make the report take less memory.
+The entries that remain are just as they'd be in a plain report, and in the same order, and there may be none. A block that's left out is still reset, keeps its tag, and can be in any later report. The option applies to one call, so a program may mix both kinds. It doesn't make the report take less memory. It takes 8 more bytes for each entry, and may ask for twice that, and during the call it takes a byte for each tagged block.
 
 ### Choosing a memory limit
 **A pool asks for at most three times what it holds,** counting memory that it hasn't used yet, as a limit does. It holds:
@@ -218,6 +218,7 @@ The claims are on the calls in perworker.stet, and terms.stet defines their word
 - A skipping report that comes straight after another report has no entries (tests/collect.tests).
 - Skipping leaves the right number of entries and packets for 10,000 streams, on real threads (test/idle.sh).
 - A freed tagged block keeps just one total for each word, however many workers there are (perworker.tests).
+- A plain `collect` asks for no memory for freed blocks, and `entries()` for 48 bytes an entry (tests/memory.tests). With 5 million freed blocks, the process's memory rises by less than 10 MB (test/freed_blocks.stet).
 - Only a `:sum` or `:discard` block can make `totals` take extra memory, and no longer once it's freed (totals.tests, perworker.tests).
 - A pool asks for at most three times what it holds, in hundreds of shapes, as it grows, and as workers join and retire (test/memory.stet). One of 5 MB fits under a limit of 16 MB (tests/memory.tests).
 - A large unit doesn't make `allocate` and `free` much slower for small blocks (test/large_units.stet).

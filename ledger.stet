@@ -59,6 +59,17 @@ pub fn Ledger.live_words(self) -> Int {
   @accounts.sum(account => if account.is_live() { Int(account.size) } else { 0 })
 }
 
+pub fn Ledger.live_positions(self) -> List<Int> {
+  claim every position, account in @accounts { result.has(position) == account.is_live() }
+
+  var positions = List<Int>()
+  for position, account in @accounts {
+    if account.is_live() { positions.push(position) }
+  }
+
+  positions
+}
+
 // Returns the ledger that the next interval starts with.
 pub fn Ledger.carried_forward(self) -> Ledger {
   claim if @is_valid() { result.is_valid() }

@@ -580,9 +580,9 @@ fn Pool.live_totals(self) -> LiveTotals {
 
   proof accounts_are_of_tagged_blocks(self)
   if @ledger.live_words() > @folds.size / sparse_ratio { return :by_offset(@word_totals()) }
-  :by_account(parallel.map(@ledger.accounts, account => {
-    if account.is_live() { @block_totals(@block_of(account)) } else { [] }
-  }))
+  :by_account(Map.of_pairs(parallel.map(@ledger.live_positions(), position => {
+    (position, @block_totals(@block_of(@ledger.accounts[position])))
+  })))
 }
 
 // Returns the positions in the ledger of the blocks that aren't idle.

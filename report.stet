@@ -11,8 +11,9 @@ pub type Report {
   listed: List<Int>?,
 }
 
-// Where a live block's totals are found.
-internal type LiveTotals = by_offset(WordTotals) | by_account(List<List<i128>>)
+// Where a live block's totals are found. A Map is keyed by position in the ledger, since a list
+// would need an item for each freed block too.
+internal type LiveTotals = by_offset(WordTotals) | by_account(Map<Int, List<i128>>)
 
 // One block's part of a report, which it borrows from.
 pub type Entry {
@@ -111,8 +112,8 @@ internal spec fn Report.get(self, position: Int, index: Int) -> Int? {
 internal spec fn LiveTotals.get(self, position: Int, account: Account, index: Int) -> Int? {
   match self {
     :by_offset(totals) => totals.get(account.offset + index)
-    :by_account(totals) => if 0 <= position < totals.size and 0 <= index < totals[position].size {
-      totals[position][index]
+    :by_account(totals) => if totals.get(position) is some(words) and 0 <= index < words.size {
+      words[index]
     } else {
       none
     }

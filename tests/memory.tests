@@ -47,3 +47,9 @@ test "what a plain collect asks for doesn't depend on how many blocks were freed
 
   expect bytes[0] == bytes[1]
 }
+
+test "listing the entries takes 48 bytes for each" {
+  var pool = with_freed(workers: 2, sizes: [0, 30], freed_before_each: 499)
+  report = pool.collect(skip_idle: each(false, true))
+  expect sim.bytes_allocated(() => { _ = report.entries() }) == 48 * 1000
+}
