@@ -21,7 +21,6 @@
 - The fullest chunk is the one with the fewest free words, and a tie goes to the oldest. Within it, a block takes the start of the first gap that holds it.
 - A block never spans chunks, and its offset never changes.
 - A chunk is added only when no chunk fits. Empty chunks are kept for reuse, so freeing blocks gives no memory back.
-- A block whose handle is dropped without `free` stays reserved.
 - A pool may start with no workers, but its last worker can't retire, as there'd be no survivor.
 - Ranks run from 0 with no holes. A new worker gets the highest, and when one retires, the highest takes over its rank.
 - A fold takes the retiring worker's whole values, including the initial contents that they started from.

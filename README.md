@@ -125,6 +125,9 @@ These silently give wrong values:
 - **Using `at` or `copy_in` with another pool's `mine`.** They see no pool, so they're unchecked whatever the ids are.
 - **Keeping a position from `at` after its block is freed.** It then reaches whichever block takes that place.
 
+This one silently fills the pool:
+- **Dropping a handle without `free`,** as `streams[name] = pool.allocate([0])` does if the map already has that name. The block stays reserved until the pool is dropped, and if it has a tag, reports go on showing it as live. So free a handle before you replace or remove it, as in `if streams.swap_remove(name) is some(block) { pool.free(block) }`. A program needn't free its blocks before it ends.
+
 ## How it works
 ```text
               chunk 0  chunk 1  chunk 2

@@ -139,6 +139,23 @@ test "a block with no tag isn't reset or reported for the tagged one whose place
   expect copies(pool, untagged) == [4, 5]
 }
 
+test "a handle that's replaced keeps its block, unless it's freed first" {
+  var pool = Pool.new(1, Options { max_chunks: 1 }), streams = Map<Text, Block>()
+  is_freed_first = each(false, true)
+  for _ in 0..1024 {
+    if is_freed_first and streams.swap_remove("news") is some(block) { pool.free(block) }
+    streams["news"] = pool.allocate([0], tag: 1)
+  }
+
+  live_count = pool.collect().entries().count(entry => not entry.is_freed)
+  if is_freed_first {
+    expect live_count == 1 and pool.usage()[0].free_words == 1023
+  } else {
+    expect live_count == 1024
+    expect pool.allocate([0]) fails :full
+  }
+}
+
 fn shown_skipping(edit pool: Pool) -> Text { shown(pool.collect(skip_idle: true)) }
 
 // The units for which a few tagged words are much of a pool, and little of it. `collect` works out
