@@ -147,6 +147,8 @@ inline fn Chunk.gap_start(self, end: Size) -> Size {
 
   // No gap starts inside this one, so it's the last to start in an earlier item.
   index = @item_gaps.last_positive(end / 64) else panic("every gap starts in some item")
+
+  // These steps say why, and keep the search short for an importer's release.
   spec first = @map.run_start(end)
   prove 0 <= first <= end - 64 and @map.gap_at(first) >= 64
   prove every word in first + 1..end { @map.gap_at(word) == 0 }
