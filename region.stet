@@ -200,7 +200,7 @@ fn Region.swap_remove_lane(edit self, number: Size) {
   @lane_count -= 1
 
   // Some room is kept, so that replacing a worker doesn't move the words each time.
-  if @capacity > @words.size + @words.size / 2 {
+  if @capacity > @words.size + @words.size / 2 + @stride() {
     @words.shrink_to_fit()
     @capacity = @words.size
   }
