@@ -165,7 +165,7 @@ The same load can report by interval, with every block tagged (`streams 2000 100
 | All 2,000 rounds | 7.6 s | 14.9 s |
 | Peak memory | 69 MB | 94 MB |
 
-Most of the difference is in `free`, which has to read every worker's copy of a tagged block before its words are reused. `collect` also does some work for each block, so in a pool of nothing but tagged counters it takes three to five times as long as by hand: 42 ms for a million, with 16 workers. With few tags it's quicker, since it only visits those blocks.
+Most of the difference is in `free`, which has to read every worker's copy of a tagged block before its words are reused. `collect` also does some work for each block, so in a pool of nothing but tagged counters it takes three to five times as long as by hand: 42 ms for a million, with 16 workers. With few tags it's quicker, since it only visits those blocks: 8 ms for 111,000 among a million.
 
 bench/idle.stet has 16 workers and 10,000 streams too, but in each interval only 1,000 have traffic, and 100 others close. Skipping idle blocks adds about 0.2 ms, or 5%, to a `collect`. These are medians of five runs, each with 200 intervals of both kinds:
 
@@ -181,6 +181,8 @@ bench/main.stet times each call, with four workers:
 |-|-:|-:|
 | Free a random block and allocate another | 125 ns | 420 ns |
 | Join and retire a worker | 0.12 ms | 7 ms |
+
+Growing in small steps, so as to fit under a memory limit, makes allocating slower while the pool grows. On the way to 10,000 blocks it takes 140 ns, against 110 ns if the memory were doubled each time, and on the way to a million, 150 ns against 145 ns. It makes no difference that can be measured to the times above.
 
 With a unit of millions of words, allocating and freeing a small block takes about four times as long as with the default.
 
