@@ -106,7 +106,7 @@ The entries that remain are just as they'd be in a plain report, and in the same
 - 48 bytes for each tagged block that the next report will have, and 16 for each word of those that are freed.
 - 256 bytes for each chunk, 256 for each of the most workers that it has had at once, and 16 KB.
 
-With 16 workers and `max_chunks: 40`, and no tags, that's at most 5.6 MB, so allow 17 MB. Large pools seldom ask for more than one and a half times what they hold. Add room for your handles, which take 32 bytes each, and for any totals and reports.
+With 16 workers and `max_chunks: 40`, and no tags, that's at most 5.6 MB, so allow 17 MB. Add room for your handles, which take 32 bytes each, and for any totals and reports.
 
 Empty chunks are kept, but retired workers' memory is given back as they go. That can move the copies, so during a call, the three times is of the most that the pool has held.
 
@@ -182,7 +182,7 @@ bench/main.stet times each call, with four workers:
 | Free a random block and allocate another | 125 ns | 420 ns |
 | Join and retire a worker | 0.12 ms | 7 ms |
 
-Growing in small steps, so as to fit under a memory limit, makes allocating slower while the pool grows. On the way to 10,000 blocks it takes 140 ns, against 110 ns if the memory were doubled each time, and on the way to a million, 150 ns against 145 ns. It makes no difference that can be measured to the times above.
+Growing in small steps, so as to fit under a memory limit, makes allocating slower while the pool grows. On the way to 10,000 blocks it takes 140 ns, against 110 ns if the memory were doubled each time, and on the way to a million, 150 ns against 145 ns. It makes no difference that can be measured to the times above. A retirement that gives memory back moves every copy, which happens each time that about a third of the workers have gone. Filling a pool of 3 GB and then retiring 19 of its 20 workers takes 6.4 s, against 3.0 s if the memory were kept.
 
 With a unit of millions of words, allocating and freeing a small block takes about four times as long as with the default.
 
