@@ -1,11 +1,4 @@
-fn Pool.copies(self, block: Block) -> List<List<Int>> {
-  @workers().map(worker => @copy_of(block, worker).list())
-}
-
-// Gives each worker's copy of a one-word block a value, in order of rank.
-fn Pool.set_copies(edit self, block: Block, values: [Int]) {
-  for rank, worker in @workers() { @copy_of(block, worker)[0] = values[rank] }
-}
+import ./tests/helpers { copies, set_copies }
 
 // Checks every word of these blocks, in both ways of reading totals.
 fn Pool.expect_totals(edit self, blocks: [Block], expected: [i128]) {
@@ -22,7 +15,7 @@ test "each worker has its own copy, which starts with the initial contents" {
   var pool = Pool.new(3)
   block = pool.allocate([1, 2])
   pool.copy_of(block, pool.workers()[1])[0] += 10
-  expect pool.copies(block) == [[1, 2], [11, 2], [1, 2]]
+  expect copies(pool, block) == [[1, 2], [11, 2], [1, 2]]
   expect pool.total(block) == 13 and pool.total(block, 1) == 6
 }
 
@@ -32,7 +25,7 @@ test "a block that reuses freed words doesn't see their old values" {
   pool.copy_of(first, pool.workers()[1]).fill(99)
   pool.free(first)
   second = pool.allocate([0, 0])
-  expect second.offset == 0 and pool.copies(second) == [[0, 0], [0, 0]]
+  expect second.offset == 0 and copies(pool, second) == [[0, 0], [0, 0]]
 }
 
 test "handles and values survive the pool's growth" {
@@ -41,8 +34,8 @@ test "handles and values survive the pool's growth" {
   pool.copy_of(counter, pool.workers()[1])[0] = 6
   tables = List.filled_by(20, n => pool.allocate([n, n, n]))
   expect pool.usage().size == 21
-  expect pool.copies(counter) == [[5], [6]]
-  for n, block in tables { expect pool.copies(block) == [[n, n, n], [n, n, n]] }
+  expect copies(pool, counter) == [[5], [6]]
+  for n, block in tables { expect copies(pool, block) == [[n, n, n], [n, n, n]] }
 }
 
 test "a total is exact even if it's too large for a word" {
@@ -80,8 +73,8 @@ test "workers that run together update only their own copies" {
   })
 
   expect results == ["worker 0", "worker 1", "worker 2"]
-  expect pool.copies(hits) == [[0], [100], [200]]
-  expect pool.copies(marks) == [[0, 10], [1, 11], [2, 12]]
+  expect copies(pool, hits) == [[0], [100], [200]]
+  expect copies(pool, marks) == [[0, 10], [1, 11], [2, 12]]
 }
 
 data Stalled { rank: Int }
@@ -138,7 +131,7 @@ test "a new worker sees the initial contents, and not what the others have writt
   pool.run((_, edit mine) => mine.fill(7))
   worker = pool.join()
   expect pool.copy_of(limits, worker) == [10, -20, 30]
-  expect pool.copies(counter) == [[7], [7], [0]]
+  expect copies(pool, counter) == [[7], [7], [0]]
 }
 
 test "a new worker sees zeros in a block that took the place of other contents" {
@@ -182,7 +175,7 @@ test "each block is folded in its own way" {
   leaving = pool.join()
   for block in blocks { pool.copy_of(block, leaving).copy_from([6, -16]) }
   pool.retire(leaving, survivor: pool.workers()[0])
-  folded = blocks.flat_map(block => pool.copies(block))
+  folded = blocks.flat_map(block => copies(pool, block))
   expect folded == [[9, -4], [3, -16], [6, 12], [7, -4], [3, 12]]
 }
 
@@ -193,12 +186,12 @@ test "a retirement that would overflow a word is refused, and folds nothing" {
   large = pool.allocate([extreme])
   workers = pool.workers()
   expect pool.retire(workers[0], workers[1]) fails :overflow
-  expect pool.copies(small) == [[1], [1]] and pool.copies(large) == [[extreme], [extreme]]
+  expect copies(pool, small) == [[1], [1]] and copies(pool, large) == [[extreme], [extreme]]
 
   // The values stay in memory once they're freed, but no longer count.
   pool.free(large)
   pool.retire(workers[0], workers[1])
-  expect pool.copies(small) == [[2]]
+  expect copies(pool, small) == [[2]]
 }
 
 test "in the nursery, a block's own words decide whether a sum fits, and not the stale ones" {
@@ -212,9 +205,9 @@ test "in the nursery, a block's own words decide whether a sum fits, and not the
   expect pool.nursery.find(counter.offset) is not none
 
   if each(false, true) {
-    copies = pool.copies(counter)
+    earlier = copies(pool, counter)
     expect pool.retire(workers[0], workers[1]) fails :overflow
-    expect pool.copies(counter) == copies and pool.workers() == workers
+    expect copies(pool, counter) == earlier and pool.workers() == workers
   }
 
   pool.retire(workers[0], workers[2])
@@ -233,14 +226,14 @@ test "a retired worker isn't mistaken for the one that replaces it" {
   expect pool.join() != retired
   expect pool.retire(retired, survivor: first) fails :unknown_worker
   expect pool.retire(first, survivor: retired) fails :unknown_worker
-  expect pool.copies(counter) == [[9], [0]]
+  expect copies(pool, counter) == [[9], [0]]
 }
 
 test "a total follows its block's fold, and a retirement only changes a :discard block's" {
   var pool = Pool.new(3)
   blocks = [Fold.max, :min, :bit_or, :discard].map(kind => pool.allocate([0], kind))
   for n, values in [[50, 70, 20], [9, 4, Int.max_value()], [1, 5, 4], [3, 4, 5]] {
-    pool.set_copies(blocks[n], values)
+    set_copies(edit pool, blocks[n], values)
   }
 
   pool.expect_totals(blocks, [70, 4, 5, 12])
@@ -275,8 +268,8 @@ test "the zeros in a lane of the nursery that has no worker aren't part of a tot
   pool.free(pool.allocate([0]))
   pool.retire(pool.workers()[7], survivor: pool.workers()[0])
   blocks = [Fold.min, :max].map(kind => pool.allocate([0], kind))
-  pool.set_copies(blocks[0], [4; 7])
-  pool.set_copies(blocks[1], [-4; 7])
+  set_copies(edit pool, blocks[0], [4; 7])
+  set_copies(edit pool, blocks[1], [-4; 7])
   expect blocks.all(block => pool.nursery.find(block.offset) is not none)
   pool.expect_totals(blocks, [4, -4])
 }
@@ -313,7 +306,7 @@ test "a block doesn't inherit the fold of the one whose place it takes" {
 test "a maximum is still right beside a sum that's too large for a word" {
   var pool = Pool.new(2)
   blocks = [pool.allocate([Int.max_value()]), pool.allocate([0], :max)]
-  pool.set_copies(blocks[1], [3, 9])
+  set_copies(edit pool, blocks[1], [3, 9])
   pool.expect_totals(blocks, [18446744073709551614, 9])
 }
 

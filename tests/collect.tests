@@ -1,28 +1,7 @@
 // Reporting by interval, as a caller sees it.
 
-import perworker { Block, Options, Pool, Report }
-
-// Writes each entry as its tag and totals, and "freed" if it is.
-fn shown(report: Report) -> Text {
-  report.entries()
-    .map(entry => "{entry.tag} {entry.totals()}{if entry.is_freed { " freed" } else { "" }}")
-    .join(", ")
-}
-
-// Allocates a block, and gives each worker's copy its share of `words`, in order of rank.
-fn filled(edit pool: Pool, initial: [Int], fold: perworker.Fold, tag: Int?, words: [Int]) -> Block {
-  block = pool.allocate(initial, fold, tag)
-  for rank, worker in pool.workers() {
-    pool.copy_of(block, worker).copy_from(words.chunk(rank, block.size))
-  }
-
-  block
-}
-
-// Returns every worker's copy of a block, one after another.
-fn copies(pool: Pool, block: Block) -> List<Int> {
-  pool.workers().flat_map(worker => pool.copy_of(block, worker).list())
-}
+import perworker { Block, Options, Pool }
+import ./helpers { copies, filled, shown }
 
 test "each fold is reported and starts afresh, and a block with no tag is left alone" {
   var pool = Pool.new(3)
@@ -38,7 +17,7 @@ test "each fold is reported and starts afresh, and a block with no tag is left a
   earlier = pool.totals()
   first = pool.collect()
   expect shown(first) == "1 [60], 2 [70], 3 [4], 4 [13]"
-  expect blocks.map(block => copies(pool, block))
+  expect blocks.map(block => copies(pool, block).flatten())
     == [[0, 0, 0], [0, 0, 0], [100, 100, 100], [8, 8, 8], [1, 2, 3]]
 
   pool.run((rank, edit mine) => if rank == 1 { mine[worst] = max(mine[worst], 30) })
@@ -77,7 +56,7 @@ test "an initial value counts only in the interval in which its copy was made" {
   var pool = Pool.new(2)
   blocks = [pool.allocate([5], tag: 1), pool.allocate([5], :discard, tag: 2)]
   expect shown(pool.collect()) == "1 [10], 2 [10]"
-  for block in blocks { expect copies(pool, block) == [0, 0] }
+  for block in blocks { expect copies(pool, block) == [[0], [0]] }
 
   (first, third) = (pool.workers()[0], pool.join())
   for block in blocks {
@@ -136,7 +115,7 @@ test "a block with no tag isn't reset or reported for the tagged one whose place
   untagged = filled(edit pool, [0], :sum, none, [4, 5])
   expect untagged.at() == 0
   expect shown(pool.collect()) == "1 [3] freed"
-  expect copies(pool, untagged) == [4, 5]
+  expect copies(pool, untagged) == [[4], [5]]
 }
 
 test "a handle that's replaced keeps its block, unless it's freed first" {
@@ -197,7 +176,7 @@ test "a table gets its whole entry if any word differs, and is reset even if it'
   greatest = filled(edit pool, [3, 5], :max, 7, [2, 4, 3, 5])
   first = pool.collect(skip_idle: true)
   expect shown(first) == "7 [0, 0, 0, 1]"
-  expect copies(pool, greatest) == [3, 5, 3, 5]
+  expect copies(pool, greatest) == [[3, 5], [3, 5]]
 
   pool.copy_of(greatest, pool.workers()[0]).copy_from([5, 5])
   expect shown_skipping(edit pool) == "7 [5, 5]"
@@ -221,7 +200,7 @@ test "copies that cancel out are idle, and a total that would wrap to 0 isn't" {
   canceled = filled(edit pool, [0], :sum, 1, [5, -5, 0])
   _ = filled(edit pool, [0], :sum, 2, [Int.max_value(), Int.max_value(), 2])
   expect shown_skipping(edit pool) == "2 [18446744073709551616]"
-  expect copies(pool, canceled) == [0, 0, 0]
+  expect copies(pool, canceled) == [[0], [0], [0]]
 }
 
 test "blocks are idle in a pool with no workers, and after one joins" {
