@@ -220,7 +220,7 @@ The claims are on the calls in perworker.stet, and terms.stet defines their word
 - Every fold's totals are right with real threads and vector instructions, in 20,000 blocks whose workers retire (test/folds.stet).
 - Over a whole history, with additions in `run` and both kinds of report, a counter's entries add up to its total in a pool that never collects (tests/collect.tests). The streaming service's 30 reports show all of its 48,000,000 packets (test/streams.sh).
 - Every fold's reports and resets are right with real threads and vector instructions (test/intervals.stet).
-- A skipping report that comes straight after another report has no entries (tests/collect.tests).
+- A skipping report that comes straight after another report has no entries (tests/skipping.tests).
 - Skipping leaves the right number of entries and packets for 10,000 streams, on real threads (test/idle.sh).
 - A freed tagged block keeps just one total for each word, however many workers there are (perworker.tests).
 - A plain `collect` asks for no memory for freed blocks, and `entries()` for 48 bytes an entry (tests/memory.tests). With 5 million freed blocks, the process's memory rises by less than 10 MB (test/freed_blocks.stet).

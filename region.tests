@@ -28,7 +28,7 @@ test "a thread is lent the whole of its lane, and none of the padding" {
   expect lent.words == expected.words
 }
 
-test "words keep their offsets as the region becomes large" {
+test "lanes that are widened many times over keep their words, and the rest are zeros" {
   var region = Region.new(3, 2)
   for number in 0..3 { region.lane(number).fill(number + 1) }
   region.widen(200_000)
