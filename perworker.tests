@@ -229,6 +229,28 @@ test "a retired worker isn't mistaken for the one that replaces it" {
   expect copies(pool, counter) == [[9], [0]]
 }
 
+test "the highest rank takes over a retired worker's, and a new worker gets the highest" {
+  var pool = Pool.new(4)
+  counter = pool.allocate([0])
+  set_copies(edit pool, counter, [1, 20, 300, 4000])
+  workers = pool.workers()
+  pool.retire(workers[1], survivor: workers[2])
+  expect pool.workers() == [workers[0], workers[3], workers[2]]
+  expect copies(pool, counter) == [[1], [4000], [320]]
+
+  joined = pool.join()
+  expect pool.rank_of(joined) == 3 and pool.total(counter) == 4321
+  expect pool.retire(workers[1], survivor: workers[1]) fails :unknown_worker
+}
+
+test "a :discard block's total can be too large for a word, and doesn't stop a retirement" {
+  var pool = Pool.new(2)
+  blocks = [pool.allocate([Int.max_value()], :discard)]
+  pool.expect_totals(blocks, [18446744073709551614])
+  pool.retire(pool.workers()[1], survivor: pool.workers()[0])
+  pool.expect_totals(blocks, [9223372036854775807])
+}
+
 test "a total follows its block's fold, and a retirement only changes a :discard block's" {
   var pool = Pool.new(3)
   blocks = [Fold.max, :min, :bit_or, :discard].map(kind => pool.allocate([0], kind))

@@ -87,6 +87,23 @@ test "blocks that are still in the nursery are reported, freed and reset" {
   expect pool.total(untagged) == 19
 }
 
+test "counts survive when all but one of the workers are replaced" {
+  var pool = Pool.new(16)
+  counter = pool.allocate([0], tag: 1)
+  pool.run((_, edit mine) => { mine[counter.at()] += 1 })
+  workers = pool.workers()
+  for worker in workers[1..] { pool.retire(worker, survivor: workers[0]) }
+  for _ in 0..15 { pool.join() }
+
+  pair = pool.allocate([0, 0], tag: 2)
+  pool.run((_, edit mine) => {
+    mine[counter.at()] += 1
+    mine[pair.at(1)] += 2
+  })
+
+  expect shown(pool.collect()) == "1 [32], 2 [0, 32]"
+}
+
 test "a total that's too large for a word is reported exactly, whether it's live or freed" {
   var pool = Pool.new(2)
   _ = filled(edit pool, [0], :sum, 1, [Int.max_value(); 2])

@@ -139,6 +139,41 @@ test "a block is judged by its own initial contents, and not by those that its p
   expect shown_skipping(edit pool) == "1 [9, 9] freed, 3 [9]"
 }
 
+test "negative words, and the least and largest tags, are reported like any others" {
+  var pool = each_pool(2)
+  flags = pool.allocate([-8], :bit_or, tag: Int.min_value())
+  least = pool.allocate([0], :min, tag: Int.max_value())
+  expect shown_skipping(edit pool) == ""
+
+  pool.copy_of(flags, pool.workers()[0])[0] = 3
+  pool.copy_of(least, pool.workers()[1])[0] = Int.min_value()
+  expect shown_skipping(edit pool)
+    == "-9223372036854775808 [-5], 9223372036854775807 [-9223372036854775808]"
+  expect copies(pool, flags) == [[-8], [-8]]
+}
+
+test "a maximum that's below the initial contents isn't idle" {
+  var pool = each_pool(2)
+  greatest = filled(edit pool, [3, 5], :max, 1, [1, 5, 2, 5])
+  expect shown_skipping(edit pool) == "1 [2, 5]"
+  expect copies(pool, greatest) == [[3, 5], [3, 5]]
+  expect shown_skipping(edit pool) == ""
+}
+
+data Stalled {}
+
+test "what a run counted before it failed is reported once" {
+  var pool = each_pool(1)
+  hits = pool.allocate([0], tag: 1)
+  expect pool.run((rank, edit mine) => {
+    mine[hits.at()] += 10
+    if rank == 0 { fail Stalled {} }
+  }) fails Stalled {}
+
+  expect shown_skipping(edit pool) == "1 [10]"
+  expect shown_skipping(edit pool) == ""
+}
+
 test "an interval in which nothing happens has no entries" (
   workers: u8,
   requests: List<(Int, List<Int>, Fold)>,
