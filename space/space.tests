@@ -36,6 +36,34 @@ test "a unit may be too large for a shortlist" {
   expect [unit_words - 1, 2, 1].map(size => space.reserve(size)) == [0, unit_words, unit_words - 1]
 }
 
+// Small values of `most` put many chunks in one of a Ranking's groups, which makes its heap deep. A
+// Shortlist remembers where a counter goes, so in the second pass half the requests are for one.
+test "a shortlist and a ranking both agree with a search of every chunk" (seed: u32, most: u8) {
+  for counter_share in [0.0, 0.5] {
+    var list = Shortlist.new(), heaps = Ranking.new(256)
+    var rng = random.new(seed), hints = List.filled(50, (0, 0))
+    for _ in 0..300 {
+      size = if rng.chance(counter_share) { 1 } else { rng.between(1, Int(most) + 1) }
+      var expected: Int? = none, fewest = 257
+      for chunk, (free_words, gap) in hints {
+        if gap >= size and free_words < fewest { (expected, fewest) = (chunk, free_words) }
+      }
+
+      expect list.fullest_that_fits(size) == expected
+      expect heaps.fullest_that_fits(size) == expected
+
+      // Changing the winner would show if it were remembered for too long, and it brings the rest
+      // of its heap to the top, where a mistake would show.
+      changed = if expected is some(winner) and rng.chance(0.4) { winner } else { rng.below(50) }
+      gap = rng.between(0, most)
+      free_words = if gap == 0 { 0 } else { rng.between(gap, min(gap + 40, 256)) }
+      hints[changed] = (free_words, gap)
+      list.update(changed, free_words, gap)
+      heaps.update(changed, free_words, gap)
+    }
+  }
+}
+
 test "it picks the same offsets as the plain allocator" (seed: u32, size: u8, most: u8) {
   unit_words = Int(size) % 140 + 1
   var rng = random.new(seed), blocks = List<(Int, Int)>()
