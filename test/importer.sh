@@ -4,13 +4,9 @@
 # which takes minutes and can't be done for the loop below.
 set -eu
 
-package=$PWD
-project=$(mktemp -d)
-trap 'rm -rf "$project"' EXIT
-cd "$project"
-stet new . tool empty > /dev/null
-rm -f src/main.tests
-cat > src/main.stet <<'END'
+. test/helpers/importing.sh
+
+enter_importer importer <<'END'
 import local/perworker { Pool }
 
 data Stalled { rank: Int }
@@ -36,7 +32,6 @@ fn main() {
 }
 END
 
-stet add "$package" local/perworker
 stet prove
 test ! -e proofs/found  # Any long search would have been saved there.
 test "$(stet run)" = "$(printf '88\n1 [88]\n0')"

@@ -3,13 +3,9 @@
 # again in that program's project, where it has neither proofs/found/ nor this machine's cache.
 set -eu
 
-package=$PWD
-project=$(mktemp -d)
-trap 'rm -rf "$project"' EXIT
-cd "$project"
-stet new . tool empty > /dev/null
-rm -f src/main.tests
-cat > src/main.stet <<'END'
+. test/helpers/importing.sh
+
+enter_importer importer_claims <<'END'
 must only panic explicitly
 
 import local/perworker { Block, Entry, Options, Pool, Report, Worker, copy_in }
@@ -102,6 +98,5 @@ fn main() {
 }
 END
 
-stet add "$package" local/perworker
 stet prove --fresh
 test "$(stet run)" = "$(printf '12 12 0 1\n12')"

@@ -2,19 +2,12 @@
 # Checks that programs which free a block, and rely on one of the package's claims, are released.
 set -eu
 
-package=$PWD
-projects=$(mktemp -d)
-trap 'rm -rf "$projects"' EXIT
+. test/helpers/importing.sh
 
 # Releases the program on standard input in a project of its own, and checks what it prints. No
 # proof may come from this machine's cache, since a user's wouldn't have it.
 expect_release() {
-  mkdir "$projects/$1"
-  cd "$projects/$1"
-  stet new . tool empty > /dev/null < /dev/null
-  rm -f src/main.tests
-  cat > src/main.stet
-  stet add "$package" local/perworker
+  enter_importer "$1"
   stet release --fresh -o out/program
   test "$(out/program)" = "$2"
 }
