@@ -1,18 +1,9 @@
 // Checks that a report takes over the memory of 5 million freed blocks, and asks for no more.
 
 import perworker { Pool }
-import runtime
-import tasks
+import ./helpers/process { memory_in_use }
 
 const freed_count = 5_000_000
-
-// Returns the bytes that count against the process's limit, and those that are resident. They're
-// sampled every 10 ms.
-fn memory_in_use() -> (Int, Int) {
-  _ = tasks.sleep(50ms)
-  counted = runtime.read(:memory) else panic("this runtime doesn't count its memory")
-  (counted, runtime.read(:resident) else panic("this runtime doesn't know what's resident"))
-}
 
 fn main() {
   var pool = Pool.new(16)
@@ -22,7 +13,7 @@ fn main() {
   earlier = memory_in_use()
   report = pool.collect()
   now = memory_in_use()
-  rise = max(now.0 - earlier.0, now.1 - earlier.1)
+  rise = max(now.counted - earlier.counted, now.resident - earlier.resident)
   Console.print("collect took {rise} more bytes")
   if rise >= 10_000_000 { panic("the report took memory for freed blocks") }
 

@@ -5,6 +5,7 @@ import perworker { Block, Options, Pool }
 import random
 import runtime
 import tasks
+import ./helpers/process { memory_in_use }
 
 const multiple = 3
 
@@ -116,23 +117,17 @@ fn check(shape: Shape) {
   }
 }
 
-// The count that `STET_MEMORY` limits is sampled every 10 ms.
-fn process_memory() -> Int {
-  _ = tasks.sleep(50ms)
-  runtime.read(:memory) else panic("this runtime doesn't count its memory")
-}
-
 // A task's pool only uses one thread. This one uses several, and is measured by the process's
 // count.
 fn check_process() {
   unit_words = 1 << 19
-  at_start = process_memory()
+  at_start = memory_in_use().counted
   var pool = Pool.new(16, Options { unit_words })
   hits = pool.allocate([0])
   pool.run((_, edit mine) => { mine[hits.at()] += 1 })
   for workers in reverse 1..16 {
     pool.retire(pool.workers()[0], survivor: pool.workers()[1])
-    if process_memory() - at_start > multiple * 8 * (workers + 1) * unit_words {
+    if memory_in_use().counted - at_start > multiple * 8 * (workers + 1) * unit_words {
       panic("the process didn't get a retired worker's memory back")
     }
   }
