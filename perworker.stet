@@ -2,10 +2,13 @@
 // so each has a private copy to update, with no locks and no shared cache lines.
 //
 // Sizes and offsets count words, and a word is an Int.
+//
+// This file has the public calls and their claims. The workings of `allocate` are in
+// allocating.stet, and those of `collect` are in collecting.stet.
 
 pub module
 
-part terms, laws, counting, proofs/reset
+part allocating, collecting, terms, laws, counting, proofs/reset
 
 import parallel
 import ./fold
@@ -15,13 +18,6 @@ import ./region { Region }
 import ./report { LiveTotals }
 import ./space/space { Space }
 import ./totals { WordTotals }
-
-// With fewer workers than this, it's quicker to write a new block's copies at once.
-const min_nursery_workers = 6
-
-// If fewer than one word in this many is tagged, it's quicker to visit those blocks than to read
-// whole lanes, and the report is smaller.
-const sparse_ratio = 8
 
 // A free word keeps whatever was left in it. This fold can't overflow, so that neither holds up a
 // retirement nor makes totals take more memory.
@@ -564,106 +560,6 @@ fn Pool.block_totals(self, block: Block) -> List<i128> {
   List.filled_by(block.size, index => @total(block, index))
 }
 
-fn Pool.block_of(self, account: Account) -> Block {
-  Block { offset: account.offset, size: account.size, serial: account.serial, pool_id: @id }
-}
-
-// Every copy has to be in the region.
-fn Pool.live_totals(self) -> LiveTotals {
-  claim every position, account in @ledger.accounts {
-    if @is_valid() and @nursery.is_clear() and account.is_live() {
-      every index in 0..account.size {
-        result.get(position, account, index) == @due(account, index)
-      }
-    }
-  }
-
-  proof accounts_are_of_tagged_blocks(self)
-  if @ledger.live_words() > @folds.size / sparse_ratio { return :by_offset(@word_totals()) }
-  :by_account(Map.of_pairs(parallel.map(@ledger.live_positions(), position => {
-    (position, @block_totals(@block_of(@ledger.accounts[position])))
-  })))
-}
-
-// Returns the positions in the ledger of the blocks that aren't idle.
-fn Pool.positions_not_idle(self, totals: LiveTotals) -> List<Int> {
-  claim if @is_valid() and @has_totals(totals) { result == @unskippable_positions() }
-
-  are_idle = parallel.filled_by(@ledger.accounts.size, position => @is_idle(position, totals))
-  var positions = List<Int>()
-  for position in 0..are_idle.size {
-    if not are_idle[position] { positions.push(position) }
-  }
-
-  positions
-}
-
-// Whether a block is live, and each of its totals is what `collect` resets that word to.
-fn Pool.is_idle(self, position: Size, totals: LiveTotals) -> Bool {
-  claim if @is_valid() and @has_totals(totals) {
-    result == @is_skippable(@ledger.accounts[position])
-  }
-
-  proof accounts_are_of_tagged_blocks(self)
-  account = @ledger.accounts[position]
-  if not account.is_live() { return false }
-  resets_to_zeros = @folds[account.offset].has_summed_total()
-  for index in 0..account.size {
-    fresh = if resets_to_zeros { 0 } else { @template.get(account.offset + index) else 0 }
-    if totals.at(position, account, index) != fresh { return false }
-  }
-
-  true
-}
-
-// Resets every copy of each block in the ledger. They all have to be live, and in the region.
-fn Pool.reset_tagged(edit self) {
-  spec was = old self
-  spec is_ready = was.is_valid()
-    and was.nursery.is_clear()
-    and every account in was.ledger.accounts { account.is_live() }
-
-  claim identical(self, Pool { ..was, region: @region })
-  claim if is_ready { @is_valid() }
-  claim every block: Block {
-    if is_ready and was.has(block) {
-      if was.request_for(block).tag is none { @keeps(was, block) } else { @is_fresh(block) }
-    }
-  }
-
-  proof accounts_cover_tagged_words(self)
-  reset_lanes(edit @region, @ledger.accounts, @folds, @template)
-}
-
-fn reset_lanes(edit region: Region, accounts: [Account], folds: [Fold], template: [Int]) {
-  claim region.lane_count == old region.lane_count and region.lane_size == old region.lane_size
-  claim if have_one_fold_each(accounts, folds) {
-    every rank in 0..region.lane_count {
-      every offset in 0..region.lane_size {
-        region.word(rank, offset)
-          == (reset_word(offset, accounts, folds, template) else (old region).word(rank, offset))
-      }
-    }
-  }
-
-  _ = region.map_lanes((_, edit lane) => reset_lane(edit lane, accounts, folds, template))
-}
-
-fn reset_lane(edit lane: [Int], accounts: [Account], folds: [Fold], template: [Int]) {
-  claim if have_one_fold_each(accounts, folds) {
-    is_reset(lane, old lane, accounts, folds, template)
-  }
-
-  for account in accounts {
-    edit words = lane[account.offset..account.offset + account.size]
-    if folds[account.offset].has_summed_total() {
-      write_zeros(edit words)
-    } else {
-      for index, edit word in words { word = template.get(account.offset + index) else 0 }
-    }
-  }
-}
-
 // Puts every copy in the region.
 fn Pool.move_out(edit self) {
   claim if (old self).is_valid() { @is_valid() and @nursery.is_clear() }
@@ -686,118 +582,4 @@ fn Pool.move_out(edit self) {
 
   proof blocks_are_whole(self)
   @nursery.move_out(edit @region)
-}
-
-// Reserves words for a new block in one of the chunks, or returns none if none has room.
-inline fn Pool.reserve(edit self, size: Size) -> Size? {
-  claim if (old self).is_valid() { @is_valid() }
-  claim (result is none) == (old @space).is_full_for(size)
-  claim if result is some(offset) { (old @space).is_place_for(size, offset) }
-  claim if result is some(offset) and (old self).is_valid() {
-    every start, request in @requests { are_apart(offset, size, start, request.initial.size) }
-  }
-
-  offset = try @space.reserve(size)
-
-  // Two ranges that overlap both have the later one's first word.
-  prove not (old self).is_valid() or every start, _ in @requests {
-    max(offset, start) >= offset + size or (old @space).is_free(max(offset, start))
-  }
-
-  offset
-}
-
-// Gives a new block its fold and its contents, for every worker and for those who join later.
-// It also takes the next serial, and opens an account if there's a tag.
-inline fn Pool.initialize(edit self, offset: Size, initial: [Int], on_retire: Fold, tag: Int?) {
-  spec was = old self
-  spec is_new = was.is_valid()
-    and initial.size >= 1
-    and offset + initial.size <= was.folds.size
-    and (every other in offset..offset + initial.size { not was.space.is_free(other) })
-    and every start, request in was.requests {
-      are_apart(offset, initial.size, start, request.initial.size)
-    }
-
-  claim @requests == was.requests.with_entry(offset, Request {
-    initial,
-    fold: on_retire,
-    tag,
-    serial: was.next_serial,
-  })
-
-  claim if is_new { @is_valid() }
-  claim if is_new {
-    every rank in 0..@members.size {
-      every index, word in initial { @word_at(offset, rank, index) == word }
-    }
-  }
-
-  claim every other: Block {
-    if is_new and was.has(other) { @keeps(was, other) }
-  }
-
-  proof blocks_are_whole(self)
-  is_zero = initial.all(word => word == 0)
-  can_wait = is_zero and @region.lane_count >= min_nursery_workers
-  if not (can_wait and @nursery.admit(edit @region, offset, initial.size)) {
-    @region.write_to_all(offset, initial)
-  }
-
-  if not is_zero or offset < @template.size { set_template(edit @template, offset, initial) }
-  set_folds(edit @folds, offset, initial.size, on_retire)
-  @requests = proof_only(
-    @requests.with_entry(offset, Request { initial, fold: on_retire, tag, serial: @next_serial })
-  )
-  if tag is some(name) {
-    @ledger.open(Account { tag: name, serial: @next_serial, offset, size: initial.size })
-  }
-
-  @next_serial += 1
-  prove if is_new { lists_tagged_blocks(@ledger, @requests, @next_serial) }
-}
-
-inline fn set_template(edit template: List<Int>, offset: Size, initial: [Int]) {
-  claim every at: Size {
-    (template.get(at) else 0) == (initial.get(at - offset) else (old template).get(at) else 0)
-  }
-
-  template.grow_to(offset + initial.size, 0)
-  template[offset..offset + initial.size].copy_from(initial)
-}
-
-// Most blocks are counters, for which a call of `fill` would cost far more than the write.
-inline fn set_folds(edit folds: [Fold], offset: Size, size: Size, kind: Fold) {
-  claim every at, now in folds {
-    now == if offset <= at < offset + size { kind } else { (old folds)[at] }
-  }
-
-  folds.prefetch(offset)
-  folds.prefetch(offset + size - 1)
-  if size == 1 { folds[offset] = kind } else { folds[offset..offset + size].fill(kind) }
-}
-
-fn Pool.add_chunk(edit self) fails AllocateError {
-  claim if (old self).is_valid() { @is_valid() }
-  claim succeeds or fails :full
-  claim fails == (old @space.chunks.size == @max_chunks)
-  claim if fails { identical(self, old self) }
-  claim every block: Block {
-    if (old self).has(block) { @keeps(old self, block) }
-  }
-
-  chunks = @space.chunks.size
-  if chunks == @max_chunks { fail :full }
-
-  // Growing by a fraction keeps the cost of moving the lanes in proportion to the pool's other
-  // work. Where blocks come and go there's more of that, which pays for smaller steps.
-  if @space.size() == @region.lane_size {
-    step = if @freed_since_widening >= @space.size() / 8 { chunks / 32 } else { chunks / 8 }
-    wanted = chunks + max(step, 1)
-    @region.widen(min(wanted, @max_chunks else wanted) * @space.unit_words)
-    @freed_since_widening = 0
-  }
-
-  @space.add_chunk()
-  @folds.grow_to(@space.size(), free_fold)
 }
