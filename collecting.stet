@@ -7,6 +7,16 @@ part of perworker
 // whole lanes, and the report is smaller.
 const sparse_ratio = 8
 
+// Returns what `collect` resets the blocks with this fold to, each at its offset. Every word past
+// the end is zero, as in the template, so sums start again from nothing.
+inline fn fresh_lane(fold: Fold, template: [Int]) -> [Int] {
+  if fold.has_summed_total() { [] } else { template }
+}
+
+inline fn fresh_word(fold: Fold, template: [Int], offset: Size) -> Int {
+  fresh_lane(fold, template).get(offset) else 0
+}
+
 fn Pool.block_of(self, account: Account) -> Block {
   Block { offset: account.offset, size: account.size, serial: account.serial, pool_id: @id }
 }
@@ -50,9 +60,9 @@ fn Pool.is_idle(self, position: Size, totals: LiveTotals) -> Bool {
   proof accounts_are_of_tagged_blocks(self)
   account = @ledger.accounts[position]
   if not account.is_live() { return false }
-  resets_to_zeros = @folds[account.offset].has_summed_total()
+  fold = @folds[account.offset]
   for index in 0..account.size {
-    fresh = if resets_to_zeros { 0 } else { @template.get(account.offset + index) else 0 }
+    fresh = fresh_word(fold, @template, account.offset + index)
     if totals.at(position, account, index) != fresh { return false }
   }
 
@@ -99,10 +109,11 @@ fn reset_lane(edit lane: [Int], accounts: [Account], folds: [Fold], template: [I
 
   for account in accounts {
     edit words = lane[account.offset..account.offset + account.size]
-    if folds[account.offset].has_summed_total() {
+    fold = folds[account.offset]
+    if fresh_lane(fold, template).is_empty() {
       write_zeros(edit words)
     } else {
-      for index, edit word in words { word = template.get(account.offset + index) else 0 }
+      for index, edit word in words { word = fresh_word(fold, template, account.offset + index) }
     }
   }
 }

@@ -524,8 +524,9 @@ fn Block.check_pool(self, pool_id: Int) {
   if @pool_id != pool_id { panic("the block is from another pool") }
 }
 
+// With no copies to combine, a word's total is what `collect` would reset it to.
 fn Pool.total_without_workers(self, offset: Size) -> Int {
-  if @folds[offset].has_summed_total() { 0 } else { @template.get(offset) else 0 }
+  fresh_word(@folds[offset], @template, offset)
 }
 
 // Every copy has to be in the region.
