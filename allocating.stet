@@ -106,11 +106,8 @@ fn Pool.add_chunk(edit self) fails AllocateError {
   chunks = @space.chunks.size
   if chunks == @max_chunks { fail :full }
 
-  // Growing by a fraction keeps the cost of moving the lanes in proportion to the pool's other
-  // work. Where blocks come and go there's more of that, which pays for smaller steps.
   if @space.size() == @region.lane_size {
-    step = if @freed_since_widening >= @space.size() / 8 { chunks / 32 } else { chunks / 8 }
-    wanted = chunks + max(step, 1)
+    wanted = sizing.widened_chunk_count(chunks, @region.lane_size, @freed_since_widening)
     @region.widen(min(wanted, @max_chunks else wanted) * @space.unit_words)
     @freed_since_widening = 0
   }

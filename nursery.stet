@@ -6,6 +6,7 @@
 
 import ./fold { Fold }
 import ./region { Region, line_words }
+import ./sizing
 
 // These keep the slots in the cache. When the nursery is full, its blocks are moved out early.
 const max_words = 1 << 16
@@ -55,7 +56,7 @@ pub fn Nursery.admit(edit self, edit home: Region, offset: Size, size: Size) -> 
   }
 
   if not @has_room(home, size) {
-    wanted = min(home.lane_size / 4, max_words)
+    wanted = min(sizing.nursery_share(home.lane_size), max_words)
     if size > wanted { return false }
     @move_out(edit home)
     if @region.lane_count < home.lane_count or @region.lane_size < wanted {
@@ -119,7 +120,9 @@ pub fn Nursery.move_out(edit self, edit home: Region) {
 pub fn Nursery.trim(edit self, home: Region) {
   claim if (old self).is_clear() { @is_clear() }
 
-  if @used == 0 and @region.lane_count > home.lane_count + home.lane_count / 2 { self = Nursery {} }
+  if @used == 0 and sizing.is_nursery_oversized(@region.lane_count, home.lane_count) {
+    self = Nursery {}
+  }
 }
 
 // Does `move_out` and then `home.map_lanes(work)`, but in one visit to each lane.

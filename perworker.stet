@@ -16,6 +16,7 @@ import ./ledger { Account, Ledger }
 import ./nursery { Nursery, are_apart, write_zeros }
 import ./region { Region }
 import ./report { LiveTotals }
+import ./sizing
 import ./space/space { Space }
 import ./totals { WordTotals }
 
@@ -73,7 +74,9 @@ pub unique type Pool {
   template: List<Int> = [],
   // Each word's fold, which is `free_fold` if it's in no block.
   folds: List<Fold> = [],
-  freed_since_widening: i128 = 0,
+  // How many words have been freed since the lanes were last widened, which sets the size of the
+  // next step. More than a lane's worth makes no difference to that, so the count stops there.
+  freed_since_widening: Size = 0,
   ledger: Ledger = Ledger.new(),
   // What each live block was allocated with, by its offset.
   requests: ProofOnly<SpecMap<Size, Request>> = proof_only(SpecMap()),
@@ -262,7 +265,7 @@ pub fn Pool.free(edit self, take block: Block) {
   @space.release(block.offset, block.size)
   @nursery.forget(block.offset)
   set_folds(edit @folds, block.offset, block.size, free_fold)
-  @freed_since_widening += block.size
+  @freed_since_widening = min(@freed_since_widening + block.size, @region.lane_size)
 }
 
 // Returns a worker's copy of a block, which can be changed in place. It panics if the worker has
@@ -479,6 +482,7 @@ pub fn Pool.retire(edit self, worker: Worker, survivor: Worker) fails RetireErro
   @move_out()
   if not @region.merge_lanes(leaving, staying, @folds) { fail :overflow }
   @members.swap_remove(worker)
+  @region.trim()
   @nursery.trim(@region)
 
   prove every block: Block {

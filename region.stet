@@ -10,6 +10,7 @@
 
 import parallel
 import ./fold { Fold, fold_words, piece_words, retiring_keeps_total }
+import ./sizing
 
 // This is 128 bytes, which covers processors with lines of that size, and those that fetch lines of
 // 64 in pairs. A list's alignment can't be chosen, so lanes are kept a whole line apart, from each
@@ -198,12 +199,6 @@ fn Region.swap_remove_lane(edit self, number: Size) {
 
   @words.truncate(last_start)
   @lane_count -= 1
-
-  // Some room is kept, so that replacing a worker doesn't move the words each time.
-  if @capacity > @words.size + @words.size / 2 + @stride() {
-    @words.shrink_to_fit()
-    @capacity = @words.size
-  }
 }
 
 fn copy_in_parallel(edit target: [Int], source: [Int]) {
@@ -245,13 +240,22 @@ pub fn Region.widen(edit self, lane_size: Size) {
   @lane_size = lane_size
 }
 
-// Makes room for `size` words in all. Left to itself, the list would double.
+// Makes room for `size` words in all.
 fn Region.make_room(edit self, size: Size) {
   claim identical(self, Region { ..old self, capacity: @capacity })
 
   if size <= @capacity { return }
-  @capacity = size + size / 8
+  @capacity = sizing.grown_capacity(size)
   @words.reserve_exact(@capacity - @words.size)
+}
+
+// Gives the spare room back, if removing lanes has left too much of it.
+pub fn Region.trim(edit self) {
+  claim identical(self, Region { ..old self, capacity: @capacity })
+
+  if not sizing.is_region_oversized(@capacity, @words.size, @stride()) { return }
+  @words.shrink_to_fit()
+  @capacity = @words.size
 }
 
 // Lends every lane to `work` at once, on several threads, and returns the results in order.

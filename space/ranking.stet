@@ -113,7 +113,8 @@ fn Ranking.insert(edit self, gap: Size, entry: Entry) {
 }
 
 // A heap keeps the room that it once needed, so as chunks move from gap to gap, every heap could
-// end up with room for all of them. Trimming this seldom adds little to each insertion.
+// end up with room for all of them, which would break the limit on memory in sizing.stet. The heaps
+// are trimmed so seldom that it adds little to each insertion.
 fn Ranking.trim_if_due(edit self) {
   claim identical(self, Ranking { ..old self, insertions_since_trim: @insertions_since_trim })
 
