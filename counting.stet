@@ -139,25 +139,3 @@ fn reading_totals_keeps_what_is_due(edit pool: Pool) {
 
   _ = pool.totals()
 }
-
-proof fn kept_blocks_have_same_columns(pool: Pool, was: Pool) {
-  require pool.members.size == was.members.size
-  claim every block: Block {
-    if pool.keeps(was, block) {
-      every index in 0..block.size { pool.column(block, index) == was.column(block, index) }
-    }
-  }
-}
-
-proof fn fresh_sums_are_zero(pool: Pool, block: Block) {
-  require pool.is_fresh(block)
-  claim every index in 0..block.size {
-    pool.request_for(block).fold is not :sum or pool.total_of(block, index) == 0
-  } by {
-    zeros_sum_to_zero(pool.column(block, index))
-  }
-}
-
-proof fn zeros_sum_to_zero(words: [Int]) {
-  claim if words.all(word => word == 0) { words.sum() == 0 }
-}

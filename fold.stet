@@ -160,8 +160,3 @@ pub proof fn bits_were_seen(copies: [Int], initial: Int, mask: Int) {
     or_has_bits_of_both(Fold.bit_or.merged(earlier), last, mask)
   }
 }
-
-proof fn or_has_bits_of_both(a: Int, b: Int, mask: Int) {
-  require is_word(a), is_word(b), is_word(mask)
-  claim (((a | b) & mask) == 0) == ((a & mask) == 0 and (b & mask) == 0)
-}

@@ -1,6 +1,6 @@
-// Claims about two pools, and about the words that `copy_of` and `run` lend to a caller. The calls
-// can't state these themselves, so each is on a function that makes such a call. Nothing calls
-// these.
+// Claims about two pools, about which blocks the ledger lists, and about the words that `copy_of`
+// and `run` lend to a caller. The calls can't state these themselves, so each is on a lemma, or on
+// a function that makes such a call. None of them ever runs.
 
 part of perworker
 
@@ -10,6 +10,26 @@ pub proof fn foreign_workers_are_unknown(pool: Pool, other: Pool) {
   require pool.id != other.id
   claim every worker in other.workers() {
     not pool.workers().has(worker) and pool.rank_of(worker) is none
+  }
+}
+
+// Each live block with a tag has a live account under that tag, and no other block has one. The
+// accounts are in order of allocation.
+pub proof fn accounts_are_of_tagged_blocks(pool: Pool) {
+  claim if pool.is_valid() { pool.ledger.is_valid() }
+  claim every account in pool.ledger.accounts {
+    block = pool.block_of(account)
+    if pool.is_valid() and account.is_live() {
+      pool.has(block) and pool.request_for(block).tag == account.tag
+    }
+  }
+
+  claim every block: Block {
+    if pool.has(block) and pool.request_for(block).tag is not none {
+      any account in pool.ledger.accounts {
+        account.is_live() and identical(pool.block_of(account), block)
+      }
+    }
   }
 }
 

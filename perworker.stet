@@ -8,7 +8,7 @@
 
 pub module
 
-part allocating, collecting, terms, laws, counting, proofs/reset
+part allocating, collecting, terms, laws, counting, proofs/perworker, proofs/reset
 
 import parallel
 import ./fold

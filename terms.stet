@@ -1,4 +1,5 @@
-// The terms that a pool's claims are stated in. None of this is built.
+// The terms that a pool's claims are stated in. None of this is built. The lemmas that help to
+// prove those claims are in proofs/.
 
 part of perworker
 
@@ -189,56 +190,4 @@ spec fn lists_tagged_blocks(
         and (request.tag is none
           or any account in ledger.accounts { account.serial == request.serial })
     }
-}
-
-// The nursery has all of a live block or none of it.
-proof fn blocks_are_whole(pool: Pool) {
-  claim not pool.is_valid()
-    or every start, request in pool.requests { pool.nursery.is_whole(start, request.initial.size) }
-}
-
-// Each live block with a tag has a live account under that tag, and no other block has one. The
-// accounts are in order of allocation.
-pub proof fn accounts_are_of_tagged_blocks(pool: Pool) {
-  claim if pool.is_valid() { pool.ledger.is_valid() }
-  claim every account in pool.ledger.accounts {
-    block = pool.block_of(account)
-    if pool.is_valid() and account.is_live() {
-      pool.has(block) and pool.request_for(block).tag == account.tag
-    }
-  }
-
-  claim every block: Block {
-    if pool.has(block) and pool.request_for(block).tag is not none {
-      any account in pool.ledger.accounts {
-        account.is_live() and identical(pool.block_of(account), block)
-      }
-    }
-  }
-}
-
-// A report doesn't depend on where the copies are kept.
-proof fn same_copies_report_alike(pool: Pool, was: Pool) {
-  require identical(pool, Pool { ..was, region: pool.region, nursery: pool.nursery })
-  require every block: Block {
-    if was.has(block) { pool.keeps(was, block) }
-  }
-
-  claim not was.is_valid() or every account in was.ledger.accounts {
-    every index in 0..account.size { pool.due(account, index) == was.due(account, index) }
-  }
-
-  claim if was.is_valid() { pool.unskippable_positions() == was.unskippable_positions() }
-
-  if not was.is_valid() { return }
-  accounts_are_of_tagged_blocks(was)
-  kept_blocks_have_same_columns(pool, was)
-  accounts = was.ledger.accounts
-  filter_same(
-    range_list(0, accounts.size),
-    position => pool.ledger.accounts.get(position) is some(account)
-      and not pool.is_skippable(account),
-    position => was.ledger.accounts.get(position) is some(account)
-      and not was.is_skippable(account),
-  )
 }

@@ -1,4 +1,5 @@
-// Why a retirement keeps a total, whichever two workers it names. None of this is built.
+// Why a retirement keeps a total, whichever two workers it names, and why a :bit_or total has just
+// the copies' bits. None of this is built.
 
 part of fold
 
@@ -56,4 +57,9 @@ proof fn retiring_keeps_covers(kind: Fold, copies: [Int], from: Int, into: Int, 
 
   // The copies that are left are the same, but with one word in place of those two.
   merged_is_least_cover(kind, left, bound)
+}
+
+proof fn or_has_bits_of_both(a: Int, b: Int, mask: Int) {
+  require is_word(a), is_word(b), is_word(mask)
+  claim (((a | b) & mask) == 0) == ((a & mask) == 0 and (b & mask) == 0)
 }

@@ -4,6 +4,8 @@
 // on top. A search only reads the tops of groups that fit, so it takes no longer when there are
 // thousands of chunks that are nearly full or too fragmented.
 
+part proofs/ranking
+
 import ./hint { Hint, is_fullest_that_fits }
 
 type Entry { free_words: Size, chunk: Size }
@@ -265,9 +267,4 @@ spec fn Ranking.is_best_so_far(self, best: Entry?, size: Size, end: Int) -> Bool
           and (entry.free_words < @hint(chunk).free_words
             or (entry.free_words == @hint(chunk).free_words and entry.chunk <= chunk)))
     }
-}
-
-proof fn top_is_fullest(heap: [Entry]) {
-  require every child in 1..heap.size { is_in_order(heap[(child - 1) / 2], heap[child]) }
-  claim every position in 0..heap.size { is_in_order(heap[0], heap[position]) }
 }

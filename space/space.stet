@@ -1,6 +1,8 @@
 // Decides each block's offset. It never touches a copy, and knows nothing of workers. Chunk n has
 // the offsets from n * unit_words up to the next chunk's.
 
+part proofs/space
+
 import ./chunk { Chunk }
 import ./hint { Hint, is_fullest_that_fits }
 import ./ranking { Ranking }
@@ -162,15 +164,4 @@ spec fn Finder.hint(self, number: Size) -> Hint {
     :many(heaps) => heaps.hint(number)
     :large(list) => list.hint(number)
   }
-}
-
-// Says which offsets are a chunk's, and where in its unit they are, without dividing.
-proof fn offsets_of_chunk(number: Size, unit_words: UnitWords) {
-  spec first = number * unit_words
-
-  claim every offset: Int {
-    (offset >= 0 and offset / unit_words == number) == (first <= offset < first + unit_words)
-  }
-
-  claim every offset in first..first + unit_words { offset % unit_words == offset - first }
 }

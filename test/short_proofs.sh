@@ -6,7 +6,9 @@ set -eu
 
 sources=$(mktemp -d)
 trap 'rm -rf "$sources"' EXIT
-mkdir "$sources/space" "$sources/proofs"
-for file in *.stet space/*.stet proofs/*.stet; do cp "$file" "$sources/$file"; done
+mkdir -p "$sources/proofs" "$sources/space/proofs"
+for file in *.stet proofs/*.stet space/*.stet space/proofs/*.stet; do
+  cp "$file" "$sources/$file"
+done
 cd "$sources"
 stet prove --fresh perworker.stet
