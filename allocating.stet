@@ -84,14 +84,14 @@ inline fn set_template(edit template: List<Int>, offset: Size, initial: [Int]) {
 }
 
 // Most blocks are counters, for which a call of `fill` would cost far more than the write.
-inline fn set_folds(edit folds: [Fold], offset: Size, size: Size, kind: Fold) {
+inline fn set_folds(edit folds: [Fold], offset: Size, size: Size, fold: Fold) {
   claim every at, now in folds {
-    now == if offset <= at < offset + size { kind } else { (old folds)[at] }
+    now == if offset <= at < offset + size { fold } else { (old folds)[at] }
   }
 
   folds.prefetch(offset)
   folds.prefetch(offset + size - 1)
-  if size == 1 { folds[offset] = kind } else { folds[offset..offset + size].fill(kind) }
+  if size == 1 { folds[offset] = fold } else { folds[offset..offset + size].fill(fold) }
 }
 
 fn Pool.add_chunk(edit self) fails AllocateError {

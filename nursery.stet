@@ -94,12 +94,12 @@ pub fn Nursery.copy_of(self, offset: Size, number: Size) -> edit [Int]? {
 
 // Returns the total of the workers' words at one position. It leaves out any other lanes, whose
 // zeros could pass for a minimum or a maximum.
-pub fn Nursery.total(self, position: Size, kind: Fold, worker_count: Size) -> i128 {
+pub fn Nursery.total(self, position: Size, fold: Fold, worker_count: Size) -> i128 {
   claim 0 <= position < @region.lane_size
   claim result
-    == kind.combined(range_list(0, worker_count).map(number => @region.word(number, position)))
+    == fold.combined(range_list(0, worker_count).map(number => @region.word(number, position)))
 
-  @region.total(position, kind, worker_count)
+  @region.total(position, fold, worker_count)
 }
 
 // Moves every block to its offset in `home`, which has to be done before that gains or loses a

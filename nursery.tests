@@ -25,9 +25,9 @@ test "it leaves the same words as writing them at once" (seed: u32, lanes: u8) {
     plain.lane(number)[offset + index] = word
     if nursery.find(offset) is some(start) {
       (try nursery.copy_of(offset, number))[index] = word
-      for kind in Fold.all {
-        expect nursery.total(start + index, kind, lane_count)
-          == plain.total(offset + index, kind, lane_count)
+      for fold in Fold.all {
+        expect nursery.total(start + index, fold, lane_count)
+          == plain.total(offset + index, fold, lane_count)
       }
     } else {
       home.lane(number)[offset + index] = word

@@ -171,7 +171,7 @@ test "retiring any worker into any other keeps a counter's total" {
 
 test "each block is folded in its own way" {
   var pool = Pool.new(1)
-  blocks = [Fold.sum, :min, :max, :bit_or, :discard].map(kind => pool.allocate([3, 12], kind))
+  blocks = [Fold.sum, :min, :max, :bit_or, :discard].map(fold => pool.allocate([3, 12], fold))
   leaving = pool.join()
   for block in blocks { pool.copy_of(block, leaving).copy_from([6, -16]) }
   pool.retire(leaving, survivor: pool.workers()[0])
@@ -253,7 +253,7 @@ test "a :discard block's total can be too large for a word, and doesn't stop a r
 
 test "a total follows its block's fold, and a retirement only changes a :discard block's" {
   var pool = Pool.new(3)
-  blocks = [Fold.max, :min, :bit_or, :discard].map(kind => pool.allocate([0], kind))
+  blocks = [Fold.max, :min, :bit_or, :discard].map(fold => pool.allocate([0], fold))
   for n, values in [[50, 70, 20], [9, 4, Int.max_value()], [1, 5, 4], [3, 4, 5]] {
     set_copies(edit pool, blocks[n], values)
   }
@@ -275,7 +275,7 @@ test "a table's totals are folded word by word, and can be negative" {
 
 test "a total follows the fold of a block that's still in the nursery" {
   var pool = Pool.new(16)
-  blocks = [Fold.min, :max].map(kind => pool.allocate([0], kind))
+  blocks = [Fold.min, :max].map(fold => pool.allocate([0], fold))
   for block in blocks {
     pool.copy_of(block, pool.workers()[3])[0] = -5
     pool.copy_of(block, pool.workers()[15])[0] = 8
@@ -289,7 +289,7 @@ test "the zeros in a lane of the nursery that has no worker aren't part of a tot
   var pool = Pool.new(8)
   pool.free(pool.allocate([0]))
   pool.retire(pool.workers()[7], survivor: pool.workers()[0])
-  blocks = [Fold.min, :max].map(kind => pool.allocate([0], kind))
+  blocks = [Fold.min, :max].map(fold => pool.allocate([0], fold))
   set_copies(edit pool, blocks[0], [4; 7])
   set_copies(edit pool, blocks[1], [-4; 7])
   expect blocks.all(block => pool.nursery.find(block.offset) is not none)
@@ -298,7 +298,7 @@ test "the zeros in a lane of the nursery that has no worker aren't part of a tot
 
 test "with no workers, a sum is 0 and any other total is the initial word" {
   var pool = Pool.new(0)
-  blocks = [Fold.sum, :min, :max, :bit_or, :discard].map(kind => pool.allocate([7, -2], kind))
+  blocks = [Fold.sum, :min, :max, :bit_or, :discard].map(fold => pool.allocate([7, -2], fold))
   pool.expect_totals(blocks, [0, 0, 7, -2, 7, -2, 7, -2, 0, 0])
   pool.expect_totals([pool.allocate([0], :min)], [0])
 }

@@ -46,11 +46,11 @@ pub fn Region.lane(self, number: Size) -> edit [Int] {
 }
 
 // Returns the total of the words at one offset of the first `count` lanes.
-pub inline fn Region.total(self, offset: Size, kind: Fold, count: Size) -> i128 {
+pub inline fn Region.total(self, offset: Size, fold: Fold, count: Size) -> i128 {
   require offset < @lane_size, 1 <= count <= @lane_count
-  claim result == kind.combined(@column(offset)[..count])
+  claim result == fold.combined(@column(offset)[..count])
 
-  if kind.has_summed_total() { @sum(offset, count) } else { @merged(offset, kind, count) }
+  if fold.has_summed_total() { @sum(offset, count) } else { @merged(offset, fold, count) }
 }
 
 inline fn Region.sum(self, offset: Size, count: Size) -> i128 {
@@ -68,15 +68,15 @@ inline fn Region.sum(self, offset: Size, count: Size) -> i128 {
 }
 
 // Does `total` for a fold whose total isn't a sum, and so fits in a word.
-pub fn Region.merged(self, offset: Size, kind: Fold, count: Size) -> Int {
-  require offset < @lane_size, 1 <= count <= @lane_count, not kind.has_summed_total()
-  claim result == kind.merged(@column(offset)[..count])
+pub fn Region.merged(self, offset: Size, fold: Fold, count: Size) -> Int {
+  require offset < @lane_size, 1 <= count <= @lane_count, not fold.has_summed_total()
+  claim result == fold.merged(@column(offset)[..count])
 
   var merged = @lane(0)[offset]
   for number in 1..count {
-    invariant merged == kind.merged(@column(offset)[..number])
+    invariant merged == fold.merged(@column(offset)[..number])
 
-    merged = kind.apply(merged, @lane(number)[offset])
+    merged = fold.apply(merged, @lane(number)[offset])
   }
 
   merged
@@ -133,27 +133,27 @@ pub fn Region.merge_lanes(edit self, from: Size, into: Size, folds: [Fold]) -> B
   require from < @lane_count, into < @lane_count, from != into, folds.size <= @lane_size
   claim if result { @lane_count == old @lane_count - 1 } else { identical(self, old self) }
   claim result == (old self).can_merge(from, into, folds)
-  claim every offset, kind in folds {
-    kind is :discard or kind.combined(@column(offset)) == kind.combined((old self).column(offset))
+  claim every offset, fold in folds {
+    fold is :discard or fold.combined(@column(offset)) == fold.combined((old self).column(offset))
   }
 
   claim if result {
     every number in 0..@lane_count {
       source = if number == from { @lane_count } else { number }
-      every offset, kind in folds {
+      every offset, fold in folds {
         (kept, given) = ((old self).word(source, offset), (old self).word(from, offset))
-        @word(number, offset) == if source == into { kind.folded(kept, given) } else { kept }
+        @word(number, offset) == if source == into { fold.folded(kept, given) } else { kept }
       }
     }
   }
 
   if not @fold_lane(from, into, folds) { return false }
   @swap_remove_lane(from)
-  prove every offset, kind in folds {
-    kind is :discard or kind.combined(@column(offset)) == kind.combined((old self).column(offset))
+  prove every offset, fold in folds {
+    fold is :discard or fold.combined(@column(offset)) == fold.combined((old self).column(offset))
   } by {
-    if kind is not :discard {
-      retiring_keeps_total(kind, (old self).column(offset), from, into)
+    if fold is not :discard {
+      retiring_keeps_total(fold, (old self).column(offset), from, into)
     }
   }
 
@@ -164,10 +164,10 @@ fn Region.fold_lane(edit self, from: Size, into: Size, folds: [Fold]) -> Bool {
   require from < @lane_count, into < @lane_count, from != into, folds.size <= @lane_size
   claim result == (old self).can_merge(from, into, folds)
   claim result or identical(self, old self)
-  claim every offset, kind in folds {
+  claim every offset, fold in folds {
     (kept, given) = ((old self).word(into, offset), (old self).word(from, offset))
     if result {
-      @column(offset) == (old self).column(offset).with_item_at(into, kind.folded(kept, given))
+      @column(offset) == (old self).column(offset).with_item_at(into, fold.folded(kept, given))
     }
   }
 
@@ -292,8 +292,8 @@ pub spec fn Region.column(self, offset: Int) -> [Int] {
 
 // Whether each sum of two lanes' words fits in one.
 pub spec fn Region.can_merge(self, from: Int, into: Int, folds: [Fold]) -> Bool {
-  every offset, kind in folds {
-    if kind is :sum {
+  every offset, fold in folds {
+    if fold is :sum {
       Int.min_value() <= @word(from, offset) + @word(into, offset) <= Int.max_value()
     }
   }

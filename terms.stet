@@ -155,8 +155,8 @@ spec fn Pool.blocks_are_recorded(self) -> Bool {
 
 // Only live blocks have folds of their own, or are in the nursery.
 spec fn Pool.only_blocks_are_recorded(self) -> Bool {
-  (every offset, kind in @folds {
-    kind == free_fold
+  (every offset, fold in @folds {
+    fold == free_fold
       or any start, request in @requests { start <= offset < start + request.initial.size }
   })
     and every offset: Size {

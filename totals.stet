@@ -14,7 +14,7 @@ pub type WordTotals = narrow(List<Int>) | wide(List<i128>)
 // Works out the total of each word that has a fold.
 pub fn WordTotals.new(region: Region, folds: [Fold]) -> WordTotals {
   require folds.size <= region.lane_size, region.lane_count >= 1
-  claim every offset, kind in folds { result.get(offset) == kind.combined(region.column(offset)) }
+  claim every offset, fold in folds { result.get(offset) == fold.combined(region.column(offset)) }
 
   size = folds.size
   var totals = List.filled(size, 0)
@@ -55,12 +55,12 @@ pub fn WordTotals.at(self, offset: Size) -> i128 {
 inline fn combine_lanes(folds: [Fold], edit tile: [Int], region: Region, start: Size) -> Bool {
   require tile.size == folds.size
   claim if result and every word in old tile { word == 0 } {
-    every index, kind in folds { tile[index] == kind.combined(region.column(start + index)) }
+    every index, fold in folds { tile[index] == fold.combined(region.column(start + index)) }
   }
 
   for number in 0..region.lane_count {
-    invariant every index, kind in folds {
-      if kind.has_summed_total() {
+    invariant every index, fold in folds {
+      if fold.has_summed_total() {
         tile[index] == (old tile)[index] + region.column(start + index)[..number].sum()
       }
     }
@@ -70,9 +70,9 @@ inline fn combine_lanes(folds: [Fold], edit tile: [Int], region: Region, start: 
     }
   }
 
-  for index, kind in folds {
-    if not kind.has_summed_total() {
-      tile[index] = region.merged(start + index, kind, region.lane_count)
+  for index, fold in folds {
+    if not fold.has_summed_total() {
+      tile[index] = region.merged(start + index, fold, region.lane_count)
     }
   }
 
@@ -83,8 +83,8 @@ inline fn combine_lanes(folds: [Fold], edit tile: [Int], region: Region, start: 
 simd fn add_words(folds: [Fold], edit sums: [Int], words: [Int]) -> Bool {
   require sums.size == folds.size, words.size == folds.size
   claim if result {
-    every offset, kind in folds {
-      if kind.has_summed_total() { sums[offset] == (old sums)[offset] + words[offset] }
+    every offset, fold in folds {
+      if fold.has_summed_total() { sums[offset] == (old sums)[offset] + words[offset] }
     }
   }
 

@@ -16,12 +16,12 @@ test "each tile is combined, whichever of them has a sum that overflows" {
 
   totals = WordTotals.new(region, folds)
   expect (totals is :wide(_)) == (overflowing is not none)
-  for offset, kind in folds { expect totals.at(offset) == region.total(offset, kind, 3) }
+  for offset, fold in folds { expect totals.at(offset) == region.total(offset, fold, 3) }
 }
 
 test "only a sum makes the totals wide" {
-  kind = each(Fold.all)
+  fold = each(Fold.all)
   var region = Region.new(3, 1)
   region.write_to_all(0, [each(Int.min_value(), Int.max_value())])
-  expect (WordTotals.new(region, [kind]) is :wide(_)) == (kind is :sum | :discard)
+  expect (WordTotals.new(region, [fold]) is :wide(_)) == (fold is :sum | :discard)
 }
