@@ -42,8 +42,8 @@ pub fn Nursery.admit(edit self, edit home: Region, offset: Size, size: Size) -> 
   claim result or (identical(self, old self) and identical(home, old home))
   claim if was_sound { @serves(home) }
   claim if was_sound and result {
-    @size_at(offset) == size and every number in 0..home.lane_count {
-      every index in 0..size { @word(home, offset, number, index) == 0 }
+    @size_at(offset) == size and every rank in 0..home.lane_count {
+      every index in 0..size { @word(home, offset, rank, index) == 0 }
     }
   }
 
@@ -86,10 +86,10 @@ pub fn Nursery.find(self, offset: Size) -> Size? {
 }
 
 // Returns one worker's copy of the block at `offset`, or none if that isn't here.
-pub fn Nursery.copy_of(self, offset: Size, number: Size) -> edit [Int]? {
+pub fn Nursery.copy_of(self, offset: Size, rank: Size) -> edit [Int]? {
   if @used == 0 { return none }
   slot = try @slots_by_offset.get(offset)
-  @region.lane(number)[slot.start..slot.start + slot.size]
+  @region.lane(rank)[slot.start..slot.start + slot.size]
 }
 
 // Returns the total of the workers' words at one position. It leaves out any other lanes, whose
@@ -97,7 +97,7 @@ pub fn Nursery.copy_of(self, offset: Size, number: Size) -> edit [Int]? {
 pub fn Nursery.total(self, position: Size, fold: Fold, worker_count: Size) -> i128 {
   claim 0 <= position < @region.lane_size
   claim result
-    == fold.combined(range_list(0, worker_count).map(number => @region.word(number, position)))
+    == fold.combined(range_list(0, worker_count).map(rank => @region.word(rank, position)))
 
   @region.total(position, fold, worker_count)
 }
@@ -113,7 +113,7 @@ pub fn Nursery.move_out(edit self, edit home: Region) {
 
   if @used == 0 { return }
   edits = @copy_lanes(edit home)
-  @clear(number => number < edits.size and edits[number])
+  @clear(rank => rank < edits.size and edits[rank])
 }
 
 // Gives an empty nursery's memory back, if retirements have left it far more lanes than `home` has.
@@ -137,17 +137,17 @@ pub inline fn Nursery.move_out_and_run<R: Owned, E>(
   if @used == 0 { return home.map_lanes(work) }
 
   // A failure is held back, since it would stop the loop with some lanes still to be copied.
-  visits = home.map_lanes((number, edit lane) => {
-    was_edited = @copy_lane(number, edit lane)
-    outcome = Outcome<R, E>.returned(work(number, edit lane)) catch e { :failed(e) }
+  visits = home.map_lanes((rank, edit lane) => {
+    was_edited = @copy_lane(rank, edit lane)
+    outcome = Outcome<R, E>.returned(work(rank, edit lane)) catch e { :failed(e) }
     (was_edited, outcome)
   })
 
   prove if @is_valid() {
-    every number, visit in visits { visit.0 or @is_zero(number) }
+    every rank, visit in visits { visit.0 or @is_zero(rank) }
   }
 
-  @clear(number => number < visits.size and visits[number].0)
+  @clear(rank => rank < visits.size and visits[rank].0)
   results_of(visits)
 }
 
@@ -155,8 +155,8 @@ pub inline fn Nursery.move_out_and_run<R: Owned, E>(
 fn results_of<R: Owned, E: Owned>(take visits: List<(Bool, Outcome<R, E>)>) -> List<R> fails E {
   claim succeeds == every visit in visits { visit.1 is :returned(_) }
   claim if succeeds {
-    result.size == visits.size and every number, visit in visits {
-      visit.1 is :returned(value) and identical(value, result[number])
+    result.size == visits.size and every rank, visit in visits {
+      visit.1 is :returned(value) and identical(value, result[rank])
     }
   }
 
@@ -182,39 +182,39 @@ fn Nursery.copy_lanes(self, edit home: Region) -> List<Bool> {
   claim home.lane_count == old home.lane_count and home.lane_size == old home.lane_size
   claim result.size == home.lane_count
   claim if @is_valid() {
-    every number, was_edited in result { was_edited or @is_zero(number) }
+    every rank, was_edited in result { was_edited or @is_zero(rank) }
   }
 
   claim if @is_valid() {
-    every number in 0..home.lane_count { @fills(old home, number, home.lane(number)) }
+    every rank in 0..home.lane_count { @fills(old home, rank, home.lane(rank)) }
   }
 
   if @used * home.lane_count >= min_parallel_words {
-    return home.map_lanes((number, edit lane) => @copy_lane(number, edit lane))
+    return home.map_lanes((rank, edit lane) => @copy_lane(rank, edit lane))
   }
 
   var edits = List<Bool>()
-  for number in 0..home.lane_count {
+  for rank in 0..home.lane_count {
     // The lanes that are still to come are as they were.
-    invariant every other in number..home.lane_count { home.lane(other) == (old home).lane(other) }
+    invariant every other in rank..home.lane_count { home.lane(other) == (old home).lane(other) }
 
     // The earlier ones are filled.
     invariant if @is_valid() {
-      every other in 0..number { @fills(old home, other, home.lane(other)) }
+      every other in 0..rank { @fills(old home, other, home.lane(other)) }
     }
 
-    edits.push(@copy_lane(number, edit home.lane(number)))
+    edits.push(@copy_lane(rank, edit home.lane(rank)))
   }
 
   edits
 }
 
 // Copies one worker's blocks to their offsets in its lane. It returns whether any word wasn't zero.
-simd fn Nursery.copy_lane(self, number: Size, edit lane: [Int]) -> Bool {
-  claim if @is_valid() { result or @is_zero(number) }
-  claim if @is_valid() { @has_copied(number, lane, old lane, SpecMap()) }
+simd fn Nursery.copy_lane(self, rank: Size, edit lane: [Int]) -> Bool {
+  claim if @is_valid() { result or @is_zero(rank) }
+  claim if @is_valid() { @has_copied(rank, lane, old lane, SpecMap()) }
 
-  words = @region.lane(number)[..@used]
+  words = @region.lane(rank)[..@used]
   var bits = 0
   for position, word in words {
     invariant if bits == 0 {
@@ -226,7 +226,7 @@ simd fn Nursery.copy_lane(self, number: Size, edit lane: [Int]) -> Bool {
 
   if bits == 0 {
     for offset, slot in @slots_by_offset {
-      invariant if @is_valid() { @has_copied(number, lane, old lane, _rest) }
+      invariant if @is_valid() { @has_copied(rank, lane, old lane, _rest) }
 
       write_zeros(edit lane[offset..offset + slot.size])
     }
@@ -235,7 +235,7 @@ simd fn Nursery.copy_lane(self, number: Size, edit lane: [Int]) -> Bool {
   }
 
   for offset, slot in @slots_by_offset {
-    invariant if @is_valid() { @has_copied(number, lane, old lane, _rest) }
+    invariant if @is_valid() { @has_copied(rank, lane, old lane, _rest) }
 
     lane[offset..offset + slot.size].copy_from(words[slot.start..slot.start + slot.size])
   }
@@ -267,35 +267,34 @@ pub inline fn write_zeros(edit words: [Int]) {
   }
 }
 
-fn Nursery.wipe_lane(edit self, number: Size) {
-  claim if (old self).is_valid() { @is_valid() and @is_zero(number) }
+fn Nursery.wipe_lane(edit self, rank: Size) {
+  claim if (old self).is_valid() { @is_valid() and @is_zero(rank) }
   claim @region.lane_count == old @region.lane_count and @region.lane_size == old @region.lane_size
   claim every other in 0..@region.lane_count {
     every position in 0..@region.lane_size {
-      other == number or @region.word(other, position) == (old @region).word(other, position)
+      other == rank or @region.word(other, position) == (old @region).word(other, position)
     }
   }
 
-  @region.lane(number)[..@used].fill(0)
+  @region.lane(rank)[..@used].fill(0)
 }
 
 // Forgets every block, and wipes the lanes that were edited.
 fn Nursery.clear(edit self, was_edited: fn(Size) -> Bool) {
-  spec is_told_right = (old self).is_valid() and every number in 0..old @region.lane_count {
-    was_edited(number) or (old self).is_zero(number)
-  }
+  spec is_told_right = (old self).is_valid()
+    and every rank in 0..old @region.lane_count { was_edited(rank) or (old self).is_zero(rank) }
 
   claim @slots_by_offset.is_empty()
   claim if is_told_right { @is_clear() }
 
-  for number in 0..@region.lane_count {
+  for rank in 0..@region.lane_count {
     invariant if is_told_right {
       @is_valid() and every other in 0..@region.lane_count {
-        @is_zero(other) or (number <= other and was_edited(other))
+        @is_zero(other) or (rank <= other and was_edited(other))
       }
     }
 
-    if was_edited(number) { @wipe_lane(number) }
+    if was_edited(rank) { @wipe_lane(rank) }
   }
 
   @slots_by_offset.clear()
@@ -317,8 +316,8 @@ pub spec fn Nursery.is_valid(self) -> Bool {
         first == second or are_apart(a.start, a.size, b.start, b.size)
       }
     })
-    and every number in 0..@region.lane_count {
-      every position in @used..@region.lane_size { @region.word(number, position) == 0 }
+    and every rank in 0..@region.lane_count {
+      every position in @used..@region.lane_size { @region.word(rank, position) == 0 }
     }
 }
 
@@ -334,11 +333,11 @@ pub spec fn Nursery.size_at(self, offset: Int) -> Int? { @slots_by_offset.get(of
 pub spec fn Nursery.serves(self, home: Region) -> Bool {
   @is_valid()
     and (@used == 0 or home.lane_count <= @region.lane_count)
-    and every number in home.lane_count..@region.lane_count { @is_zero(number) }
+    and every rank in home.lane_count..@region.lane_count { @is_zero(rank) }
 }
 
-spec fn Nursery.is_zero(self, number: Int) -> Bool {
-  every position in 0..@region.lane_size { @region.word(number, position) == 0 }
+spec fn Nursery.is_zero(self, rank: Int) -> Bool {
+  every position in 0..@region.lane_size { @region.word(rank, position) == 0 }
 }
 
 // Whether the `size` words at `offset` are exactly one of the blocks here, or touch none of them.
@@ -348,21 +347,21 @@ pub spec fn Nursery.is_whole(self, offset: Int, size: Int) -> Bool {
   }
 }
 
-spec fn Nursery.own_word(self, offset: Int, number: Int, index: Int) -> Int? {
+spec fn Nursery.own_word(self, offset: Int, rank: Int, index: Int) -> Int? {
   slot = @slots_by_offset.get(offset) else return none
-  @region.word(number, slot.start + index)
+  @region.word(rank, slot.start + index)
 }
 
 // Whether `lane` is what moving every block out would make of one of `home`'s lanes.
-pub spec fn Nursery.fills(self, home: Region, number: Size, lane: [Int]) -> Bool {
-  number < home.lane_count and @has_copied(number, lane, home.lane(number), SpecMap())
+pub spec fn Nursery.fills(self, home: Region, rank: Size, lane: [Int]) -> Bool {
+  rank < home.lane_count and @has_copied(rank, lane, home.lane(rank), SpecMap())
 }
 
 // Whether `lane` has one worker's copy of each block, apart from those in `rest`, and otherwise is
 // as it `was`.
 spec fn Nursery.has_copied(
   self,
-  number: Int,
+  rank: Int,
   lane: [Int],
   was: [Int],
   rest: SpecMap<Size, Slot>,
@@ -371,7 +370,7 @@ spec fn Nursery.has_copied(
     every size in 0..=lane.size - offset {
       if @is_whole(offset, size) and not rest.has(offset) {
         every index in 0..size {
-          lane[offset + index] == (@own_word(offset, number, index) else was[offset + index])
+          lane[offset + index] == (@own_word(offset, rank, index) else was[offset + index])
         }
       }
     }
@@ -379,17 +378,17 @@ spec fn Nursery.has_copied(
 }
 
 // A word of one lane's copy of the block at `offset`, whether that's here or in `home`.
-pub spec fn Nursery.word(self, home: Region, offset: Int, number: Int, index: Int) -> Int {
-  @own_word(offset, number, index) else home.word(number, offset + index)
+pub spec fn Nursery.word(self, home: Region, offset: Int, rank: Int, index: Int) -> Int {
+  @own_word(offset, rank, index) else home.word(rank, offset + index)
 }
 
 // Whether each copy of the block at `offset` has the words that it had.
 pub spec fn Nursery.keeps(self, home: Region, was: Nursery, was_home: Region, offset: Int) -> Bool {
   every size: Int {
     if was.is_whole(offset, size) and 0 <= offset and offset + size <= was_home.lane_size {
-      every number in 0..was_home.lane_count {
+      every rank in 0..was_home.lane_count {
         every index in 0..size {
-          @word(home, offset, number, index) == was.word(was_home, offset, number, index)
+          @word(home, offset, rank, index) == was.word(was_home, offset, rank, index)
         }
       }
     }

@@ -21,23 +21,23 @@ test "it leaves the same words as writing them at once" (seed: u32, lanes: u8) {
       continue
     }
 
-    (number, index, word) = (rng.below(lane_count), rng.below(size), rng.between(-9, 9))
-    plain.lane(number)[offset + index] = word
+    (rank, index, word) = (rng.below(lane_count), rng.below(size), rng.between(-9, 9))
+    plain.lane(rank)[offset + index] = word
     if nursery.find(offset) is some(start) {
-      (try nursery.copy_of(offset, number))[index] = word
+      (try nursery.copy_of(offset, rank))[index] = word
       for fold in Fold.all {
         expect nursery.total(start + index, fold, lane_count)
           == plain.total(offset + index, fold, lane_count)
       }
     } else {
-      home.lane(number)[offset + index] = word
+      home.lane(rank)[offset + index] = word
     }
   }
 
   _ = nursery.move_out_and_run(edit home, (_, _) => {})
   for offset, size in sizes_by_offset {
-    for number in 0..lane_count {
-      expect home.lane(number)[offset..offset + size] == plain.lane(number)[offset..offset + size]
+    for rank in 0..lane_count {
+      expect home.lane(rank)[offset..offset + size] == plain.lane(rank)[offset..offset + size]
     }
   }
 }

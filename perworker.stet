@@ -60,7 +60,7 @@ Worker is Equal
 // It's unique because a copy would leave one handle standing for two blocks.
 pub unique type Pool {
   id: Int,
-  // A worker's position here is its rank, and the number of its lane in the region.
+  // A worker's position here is its rank, by which its lane is found in the region.
   members: Set<Worker>,
   next_worker_id: Size,
   next_serial: Size = 0,

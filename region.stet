@@ -6,7 +6,8 @@
 //     padding
 //
 // A chunk's units are equally spaced, one stride apart. A worker's units are side by side in a
-// lane, so that a thread can be lent all of its own copies, and no others, as one slice.
+// lane, so that a thread can be lent all of its own copies, and no others, as one slice. A lane is
+// found by its worker's rank.
 
 import parallel
 import ./fold { Fold, fold_words, piece_words, retiring_keeps_total }
@@ -30,18 +31,18 @@ pub type Region {
 
 pub fn Region.new(lane_count: Size, lane_size: Size) -> Region {
   claim result.lane_count == lane_count and result.lane_size == lane_size
-  claim every number in 0..lane_count {
-    every offset in 0..lane_size { result.word(number, offset) == 0 }
+  claim every rank in 0..lane_count {
+    every offset in 0..lane_size { result.word(rank, offset) == 0 }
   }
 
   words = List.filled(padding + lane_count * (lane_size + padding), 0)
   Region { capacity: words.size, words, lane_count, lane_size }
 }
 
-pub fn Region.lane(self, number: Size) -> edit [Int] {
-  require number < @lane_count
+pub fn Region.lane(self, rank: Size) -> edit [Int] {
+  require rank < @lane_count
 
-  start = @lane_start(number)
+  start = @lane_start(rank)
   @words[start..start + @lane_size]
 }
 
@@ -58,10 +59,10 @@ inline fn Region.sum(self, offset: Size, count: Size) -> i128 {
   claim result == @column(offset)[..count].sum()
 
   var total = i128(0)
-  for number in 0..count {
-    invariant total == @column(offset)[..number].sum()
+  for rank in 0..count {
+    invariant total == @column(offset)[..rank].sum()
 
-    total += @lane(number)[offset]
+    total += @lane(rank)[offset]
   }
 
   total
@@ -73,10 +74,10 @@ pub fn Region.merged(self, offset: Size, fold: Fold, count: Size) -> Int {
   claim result == fold.merged(@column(offset)[..count])
 
   var merged = @lane(0)[offset]
-  for number in 1..count {
-    invariant merged == fold.merged(@column(offset)[..number])
+  for rank in 1..count {
+    invariant merged == fold.merged(@column(offset)[..rank])
 
-    merged = fold.apply(merged, @lane(number)[offset])
+    merged = fold.apply(merged, @lane(rank)[offset])
   }
 
   merged
@@ -98,15 +99,15 @@ pub fn Region.prefetch(self, offset: Size, size: Size) {
 // Writes the same contents at one offset of every lane.
 pub fn Region.write_to_all(edit self, offset: Size, contents: [Int]) {
   require offset + contents.size <= @lane_size
-  claim every number in 0..@lane_count {
+  claim every rank in 0..@lane_count {
     every at in 0..@lane_size {
-      @word(number, at) == (contents.get(at - offset) else (old self).word(number, at))
+      @word(rank, at) == (contents.get(at - offset) else (old self).word(rank, at))
     }
   }
 
   @prefetch(offset, contents.size)
-  for number in 0..@lane_count {
-    @lane(number)[offset..offset + contents.size].copy_from(contents)
+  for rank in 0..@lane_count {
+    @lane(rank)[offset..offset + contents.size].copy_from(contents)
   }
 }
 
@@ -116,8 +117,8 @@ pub fn Region.add_lane(edit self, contents: [Int]) {
   claim @lane_count == old @lane_count + 1
   claim every offset, word in contents { @word(old @lane_count, offset) == word }
   claim every offset in contents.size..@lane_size { @word(old @lane_count, offset) == 0 }
-  claim every number in 0..old @lane_count {
-    every offset in 0..@lane_size { @word(number, offset) == (old self).word(number, offset) }
+  claim every rank in 0..old @lane_count {
+    every offset in 0..@lane_size { @word(rank, offset) == (old self).word(rank, offset) }
   }
 
   end = @lane_start(@lane_count + 1)
@@ -138,11 +139,11 @@ pub fn Region.merge_lanes(edit self, from: Size, into: Size, folds: [Fold]) -> B
   }
 
   claim if result {
-    every number in 0..@lane_count {
-      source = if number == from { @lane_count } else { number }
+    every rank in 0..@lane_count {
+      source = if rank == from { @lane_count } else { rank }
       every offset, fold in folds {
         (kept, given) = ((old self).word(source, offset), (old self).word(from, offset))
-        @word(number, offset) == if source == into { fold.folded(kept, given) } else { kept }
+        @word(rank, offset) == if source == into { fold.folded(kept, given) } else { kept }
       }
     }
   }
@@ -182,15 +183,15 @@ fn Region.fold_lane(edit self, from: Size, into: Size, folds: [Fold]) -> Bool {
 }
 
 // Removes a lane by moving the last one into its place, so that there are never any holes.
-fn Region.swap_remove_lane(edit self, number: Size) {
-  require number < @lane_count
+fn Region.swap_remove_lane(edit self, rank: Size) {
+  require rank < @lane_count
   claim @lane_count == old @lane_count - 1
   claim every offset in 0..@lane_size {
-    @column(offset) == (old self).column(offset).swap_removed(number)
+    @column(offset) == (old self).column(offset).swap_removed(rank)
   }
 
   last_start = @lane_start(@lane_count - 1)
-  (start, size) = (@lane_start(number), @lane_size)
+  (start, size) = (@lane_start(rank), @lane_size)
   if start < last_start {
     @words.edit_split(last_start, (edit others, edit last) => {
       copy_in_parallel(edit others[start..start + size], last[..size])
@@ -215,8 +216,8 @@ fn copy_in_parallel(edit target: [Int], source: [Int]) {
 pub fn Region.widen(edit self, lane_size: Size) {
   require lane_size >= @lane_size
   claim @lane_size == lane_size
-  claim every number in 0..@lane_count {
-    every offset in 0..old @lane_size { @word(number, offset) == (old self).word(number, offset) }
+  claim every rank in 0..@lane_count {
+    every offset in 0..old @lane_size { @word(rank, offset) == (old self).word(rank, offset) }
   }
 
   size = padding + @lane_count * (lane_size + padding)
@@ -224,16 +225,16 @@ pub fn Region.widen(edit self, lane_size: Size) {
 
   // Going from the last lane to the first needs no second region, which would double the peak.
   @words.grow_to(size, 0)
-  for number in reverse 0..@lane_count {
+  for rank in reverse 0..@lane_count {
     invariant every other in 0..@lane_count {
       every offset in 0..@lane_size {
-        stride = padding + if other < number { @lane_size } else { lane_size }
+        stride = padding + if other < rank { @lane_size } else { lane_size }
         @words.get(padding + other * stride + offset) == (old self).word(other, offset)
       }
     }
 
-    start = padding + number * (lane_size + padding)
-    @words.copy_items(padding + number * (@lane_size + padding), start, @lane_size)
+    start = padding + rank * (lane_size + padding)
+    @words.copy_items(padding + rank * (@lane_size + padding), start, @lane_size)
     @words[start + @lane_size..start + lane_size + padding].fill(0)
   }
 
@@ -263,31 +264,27 @@ pub inline fn Region.map_lanes<R: Owned, E>(
   edit self,
   work: pure fn(Int, edit [Int]) -> R fails E,
 ) -> List<R> fails E {
-  bounds = List.filled_by(@lane_count + 1, number => @lane_start(number))
-  parallel.map_parts(
-    edit @words,
-    bounds,
-    (number, edit part) => work(number, edit part[..@lane_size]),
-  )
+  bounds = List.filled_by(@lane_count + 1, rank => @lane_start(rank))
+  parallel.map_parts(edit @words, bounds, (rank, edit part) => work(rank, edit part[..@lane_size]))
 }
 
 fn Region.stride(self) -> Int { @lane_size + padding }
 
-fn Region.lane_start(self, number: Size) -> Int { padding + number * @stride() }
+fn Region.lane_start(self, rank: Size) -> Int { padding + rank * @stride() }
 
 // The definitions below are only for claims.
 
-spec fn Region.position(self, number: Int, offset: Int) -> Int {
-  padding + number * (@lane_size + padding) + offset
+spec fn Region.position(self, rank: Int, offset: Int) -> Int {
+  padding + rank * (@lane_size + padding) + offset
 }
 
-pub spec fn Region.word(self, number: Int, offset: Int) -> Int {
-  @words.get(@position(number, offset)) else 0
+pub spec fn Region.word(self, rank: Int, offset: Int) -> Int {
+  @words.get(@position(rank, offset)) else 0
 }
 
 // The words at one offset of every lane.
 pub spec fn Region.column(self, offset: Int) -> [Int] {
-  range_list(0, @lane_count).map(number => @word(number, offset))
+  range_list(0, @lane_count).map(rank => @word(rank, offset))
 }
 
 // Whether each sum of two lanes' words fits in one.
@@ -300,11 +297,11 @@ pub spec fn Region.can_merge(self, from: Int, into: Int, folds: [Fold]) -> Bool 
 }
 
 // The code's lanes are where `position` says.
-pub proof fn lane_is_in_position(region: Region, number: Size) {
-  require number < region.lane_count
-  claim region.lane(number).size == region.lane_size
+pub proof fn lane_is_in_position(region: Region, rank: Size) {
+  require rank < region.lane_count
+  claim region.lane(rank).size == region.lane_size
   claim every offset in 0..region.lane_size {
-    region.lane(number)[offset] == region.word(number, offset)
+    region.lane(rank)[offset] == region.word(rank, offset)
   }
 }
 
@@ -319,11 +316,11 @@ pub proof fn lanes_share_no_line(region: Region, base: Size, first: Size, second
 }
 
 // Nor is one in the same line as a byte outside the region, such as one of the nursery's.
-pub proof fn lanes_share_no_line_outside(region: Region, base: Size, number: Size) {
-  require base >= 1, number < region.lane_count
+pub proof fn lanes_share_no_line_outside(region: Region, base: Size, rank: Size) {
+  require base >= 1, rank < region.lane_count
 
-  spec first = base + 8 * region.position(number, 0)
-  spec last = base + 8 * region.position(number, region.lane_size - 1) + 7
+  spec first = base + 8 * region.position(rank, 0)
+  spec last = base + 8 * region.position(rank, region.lane_size - 1) + 7
   claim (base - 1) / 128 < first / 128
   claim last / 128 < (base + 8 * region.words.size) / 128
 }

@@ -1,6 +1,6 @@
 test "no cache line has words of two lanes, however the region is aligned" {
   var region = Region.new(3, each(1, 7, 16, 33))
-  for number in 0..3 { region.lane(number).fill(number + 1) }
+  for rank in 0..3 { region.lane(rank).fill(rank + 1) }
 
   line_bytes = each(64, 128)
   for base in 0..line_bytes by 8 {
@@ -23,17 +23,17 @@ test "words keep their offsets when the lanes are widened" {
 
 test "a thread is lent the whole of its lane, and none of the padding" {
   var lent = Region.new(3, 5), expected = Region.new(3, 5)
-  _ = lent.map_lanes((number, edit lane) => lane.fill(number + 1))
-  for number in 0..3 { expected.lane(number).fill(number + 1) }
+  _ = lent.map_lanes((rank, edit lane) => lane.fill(rank + 1))
+  for rank in 0..3 { expected.lane(rank).fill(rank + 1) }
   expect lent.words == expected.words
 }
 
 test "lanes that are widened many times over keep their words, and the rest are zeros" {
   var region = Region.new(3, 2)
-  for number in 0..3 { region.lane(number).fill(number + 1) }
+  for rank in 0..3 { region.lane(rank).fill(rank + 1) }
   region.widen(200_000)
-  for number in 0..3 {
-    expect region.lane(number)[..2] == [number + 1; 2]
-    expect region.lane(number)[2..].all(word => word == 0)
+  for rank in 0..3 {
+    expect region.lane(rank)[..2] == [rank + 1; 2]
+    expect region.lane(rank)[2..].all(word => word == 0)
   }
 }

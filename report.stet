@@ -46,7 +46,7 @@ internal inline fn LiveTotals.at(self, position: Size, account: Account, index: 
 // Returns an entry for each block that wasn't skipped, in order of allocation.
 pub fn Report.entries(self) -> List<Entry> {
   claim result.size == @positions().size
-  claim every number, entry in result { @shows(@positions()[number], entry) }
+  claim every index, entry in result { @shows(@positions()[index], entry) }
 
   if @listed is some(positions) { return positions.map(position => @entry(position)) }
   List.filled_by(@ledger.accounts.size, position => @entry(position))

@@ -58,16 +58,14 @@ inline fn combine_lanes(folds: [Fold], edit tile: [Int], region: Region, start: 
     every index, fold in folds { tile[index] == fold.combined(region.column(start + index)) }
   }
 
-  for number in 0..region.lane_count {
+  for rank in 0..region.lane_count {
     invariant every index, fold in folds {
       if fold.has_summed_total() {
-        tile[index] == (old tile)[index] + region.column(start + index)[..number].sum()
+        tile[index] == (old tile)[index] + region.column(start + index)[..rank].sum()
       }
     }
 
-    if not add_words(folds, edit tile, region.lane(number)[start..start + tile.size]) {
-      return false
-    }
+    if not add_words(folds, edit tile, region.lane(rank)[start..start + tile.size]) { return false }
   }
 
   for index, fold in folds {

@@ -3,8 +3,8 @@ import random
 test "each tile is combined, whichever of them has a sum that overflows" {
   size = 2 * tile_words + each(0, 1)
   var region = Region.new(3, size + 5), rng = random.new(1)
-  for number in 0..3 {
-    for edit word in region.lane(number) { word = rng.between(-99, 99) }
+  for rank in 0..3 {
+    for edit word in region.lane(rank) { word = rng.between(-99, 99) }
   }
 
   var folds = List.filled_by(size, _ => Fold.all[rng.below(Fold.all.size)])
