@@ -8,13 +8,14 @@ part proofs/ranking
 
 import ./hint { Hint, is_fullest_that_fits }
 
-type Entry { free_words: Size, chunk: Size }
+// A chunk, as it stands in a heap.
+type Node { free_words: Size, chunk: Size }
 
-// Where a chunk's entry is. A full chunk has a gap of 0, and no entry.
+// Where a chunk's node is. A full chunk has a gap of 0, and no node.
 type Place { gap: Size = 0, position: Size = 0 }
 
 pub type Ranking {
-  heaps_by_gap: List<List<Entry>>,
+  heaps_by_gap: List<List<Node>>,
   // A bit for each heap, which is set unless that's empty.
   gaps_in_use: List<u64>,
   places_by_chunk: List<Place> = [],
@@ -26,7 +27,7 @@ pub fn Ranking.new(unit_words: Size) -> Ranking {
   claim every chunk: Size { result.hint(chunk).gap == 0 }
 
   Ranking {
-    heaps_by_gap: List.filled(unit_words + 1, List<Entry>()),
+    heaps_by_gap: List.filled(unit_words + 1, List<Node>()),
     gaps_in_use: List.filled(unit_words / 64 + 1, u64(0)),
   }
 }
@@ -37,7 +38,7 @@ pub fn Ranking.fullest_that_fits(self, size: Size) -> Size? {
   require size >= 1
   claim is_fullest_that_fits(result, size, chunk => @hint(chunk))
 
-  var best: Entry? = none, mask = u64.max_value() <<% (size % 64)
+  var best: Node? = none, mask = u64.max_value() <<% (size % 64)
   for index in size / 64..@gaps_in_use.size {
     invariant @is_best_so_far(best, size, index * 64)
 
@@ -57,10 +58,10 @@ pub fn Ranking.fullest_that_fits(self, size: Size) -> Size? {
       spec next = gap + 1
 
       // A chunk has at least as many free words as its gap, so no later group has a fuller one.
-      if best is some(entry) and entry.free_words < gap { return entry.chunk }
+      if best is some(node) and node.free_words < gap { return node.chunk }
       top = @heaps_by_gap[gap][0]
       proof top_is_fullest(@heaps_by_gap[gap])
-      if not (best is some(entry) and entry.outranks(top)) { best = top }
+      if not (best is some(node) and node.outranks(top)) { best = top }
     }
   }
 
@@ -75,43 +76,43 @@ pub fn Ranking.update(edit self, chunk: Size, free_words: Size, gap: Size) {
 
   if chunk >= @places_by_chunk.size { @places_by_chunk.grow_to(chunk + 1, Place {}) }
   place = @places_by_chunk[chunk]
-  entry = Entry { free_words, chunk }
+  node = Node { free_words, chunk }
   if place.gap != gap {
     if place.gap > 0 { @remove(chunk) }
-    if gap > 0 { @insert(gap, entry) }
+    if gap > 0 { @insert(gap, node) }
   } else if gap > 0 {
-    @reorder(place, entry)
+    @reorder(place, node)
   }
 }
 
-fn Entry.outranks(self, other: Entry) -> Bool {
+fn Node.outranks(self, other: Node) -> Bool {
   (@free_words, @chunk) < (other.free_words, other.chunk)
 }
 
-fn Ranking.reorder(edit self, place: Place, entry: Entry) {
-  proved require @places_by_chunk.get(entry.chunk) == place
-  proved require 1 <= place.gap <= entry.free_words
-  claim @hint(entry.chunk) == Hint.new(entry.free_words, place.gap)
+fn Ranking.reorder(edit self, place: Place, node: Node) {
+  proved require @places_by_chunk.get(node.chunk) == place
+  proved require 1 <= place.gap <= node.free_words
+  claim @hint(node.chunk) == Hint.new(node.free_words, place.gap)
   claim every other: Size {
-    other == entry.chunk or @hint(other) == (old self).hint(other)
+    other == node.chunk or @hint(other) == (old self).hint(other)
   }
 
-  sift(edit @heaps_by_gap[place.gap], edit @places_by_chunk, place, entry)
+  sift(edit @heaps_by_gap[place.gap], edit @places_by_chunk, place, node)
 }
 
-fn Ranking.insert(edit self, gap: Size, entry: Entry) {
-  proved require @places_by_chunk.get(entry.chunk)?.gap == 0
-  proved require 1 <= gap <= entry.free_words
-  claim @hint(entry.chunk) == Hint.new(entry.free_words, gap)
+fn Ranking.insert(edit self, gap: Size, node: Node) {
+  proved require @places_by_chunk.get(node.chunk)?.gap == 0
+  proved require 1 <= gap <= node.free_words
+  claim @hint(node.chunk) == Hint.new(node.free_words, gap)
   claim every other: Size {
-    other == entry.chunk or @hint(other) == (old self).hint(other)
+    other == node.chunk or @hint(other) == (old self).hint(other)
   }
 
   @trim_if_due()
   position = @heaps_by_gap[gap].size
-  @heaps_by_gap[gap].push(entry)
+  @heaps_by_gap[gap].push(node)
   @gaps_in_use[gap / 64] |= u64(1) << (gap % 64)
-  sift(edit @heaps_by_gap[gap], edit @places_by_chunk, Place { gap, position }, entry)
+  sift(edit @heaps_by_gap[gap], edit @places_by_chunk, Place { gap, position }, node)
 }
 
 // A heap keeps the room that it once needed, so as chunks move from gap to gap, every heap could
@@ -143,34 +144,34 @@ fn Ranking.remove(edit self, chunk: Size) {
   }
 }
 
-// Overwrites the entry at `place`, and moves the new one up or down its heap to where it belongs.
-fn sift(edit heap: [Entry], edit places: [Place], place: Place, entry: Entry) {
-  proved require has_hole(heap, places, place, entry.chunk)
+// Overwrites the node at `place`, and moves the new one up or down its heap to where it belongs.
+fn sift(edit heap: [Node], edit places: [Place], place: Place, node: Node) {
+  proved require has_hole(heap, places, place, node.chunk)
   claim is_heap(heap, places, place.gap)
-  claim places[entry.chunk].gap == place.gap and heap.get(places[entry.chunk].position) == entry
-  claim keeps_others(heap, places, old heap, old places, place.gap, entry.chunk)
+  claim places[node.chunk].gap == place.gap and heap.get(places[node.chunk].position) == node
+  claim keeps_others(heap, places, old heap, old places, place.gap, node.chunk)
 
   var position = place.position
-  while next_position(heap, position, entry) is some(next) {
-    invariant has_hole(heap, places, Place { ..place, position }, entry.chunk)
+  while next_position(heap, position, node) is some(next) {
+    invariant has_hole(heap, places, Place { ..place, position }, node.chunk)
 
     heap[position] = heap[next]
     places[heap[position].chunk].position = position
     position = next
   }
 
-  heap[position] = entry
-  places[entry.chunk] = Place { ..place, position }
+  heap[position] = node
+  places[node.chunk] = Place { ..place, position }
 }
 
-// Returns the parent or child that `entry` would be out of order with if it stood at `position`.
-fn next_position(heap: [Entry], position: Size, entry: Entry) -> Size? {
+// Returns the parent or child that `node` would be out of order with if it stood at `position`.
+fn next_position(heap: [Node], position: Size, node: Node) -> Size? {
   parent = (position - 1) / 2
-  if position > 0 and entry.outranks(heap[parent]) { return parent }
+  if position > 0 and node.outranks(heap[parent]) { return parent }
 
   var child = 2 * position + 1
   if child + 1 < heap.size { child += Int(heap[child + 1].outranks(heap[child])) }
-  if child < heap.size and heap[child].outranks(entry) { child } else { none }
+  if child < heap.size and heap[child].outranks(node) { child } else { none }
 }
 
 // The definitions below are only for claims.
@@ -193,15 +194,15 @@ spec fn Ranking.is_valid(self) -> Bool {
     }
 }
 
-spec fn is_in_order(first: Entry, second: Entry) -> Bool {
+spec fn is_in_order(first: Node, second: Node) -> Bool {
   first.free_words < second.free_words
     or (first.free_words == second.free_words and first.chunk <= second.chunk)
 }
 
 // Whether a heap is in order, and has just the chunks whose places say so.
-spec fn is_heap(heap: [Entry], places: [Place], gap: Size) -> Bool {
-  (every position, entry in heap {
-    places.get(entry.chunk) is some(place) and place.gap == gap and place.position == position
+spec fn is_heap(heap: [Node], places: [Place], gap: Size) -> Bool {
+  (every position, node in heap {
+    places.get(node.chunk) is some(place) and place.gap == gap and place.position == position
   })
     and (every chunk, place in places {
       place.gap != gap or heap.get(place.position)?.chunk == chunk
@@ -209,14 +210,14 @@ spec fn is_heap(heap: [Entry], places: [Place], gap: Size) -> Bool {
     and every child in 1..heap.size { is_in_order(heap[(child - 1) / 2], heap[child]) }
 }
 
-// Whether it would be a heap, but that `moving` has no entry, and the one at `hole` doesn't count.
-spec fn has_hole(heap: [Entry], places: [Place], hole: Place, moving: Size) -> Bool {
+// Whether it would be a heap, but that `moving` has no node, and the one at `hole` doesn't count.
+spec fn has_hole(heap: [Node], places: [Place], hole: Place, moving: Size) -> Bool {
   hole.position < heap.size
     and moving < places.size
-    and (every position, entry in heap {
+    and (every position, node in heap {
       position == hole.position
-        or (entry.chunk != moving
-          and places.get(entry.chunk) is some(place)
+        or (node.chunk != moving
+          and places.get(node.chunk) is some(place)
           and place.gap == hole.gap
           and place.position == position)
     })
@@ -235,11 +236,11 @@ spec fn has_hole(heap: [Entry], places: [Place], hole: Place, moving: Size) -> B
     }
 }
 
-// Whether every chunk but `moving` is in the same heap as it was, with the same entry.
+// Whether every chunk but `moving` is in the same heap as it was, with the same node.
 spec fn keeps_others(
-  heap: [Entry],
+  heap: [Node],
   places: [Place],
-  was_heap: [Entry],
+  was_heap: [Node],
   was_places: [Place],
   gap: Size,
   moving: Size,
@@ -256,15 +257,15 @@ spec fn keeps_others(
 }
 
 // Whether `best` is the fullest of the chunks whose gaps are in `size..end`.
-spec fn Ranking.is_best_so_far(self, best: Entry?, size: Size, end: Int) -> Bool {
+spec fn Ranking.is_best_so_far(self, best: Node?, size: Size, end: Int) -> Bool {
   (best is none
-      or (best is some(entry)
-        and @hint(entry.chunk).gap >= size
-        and @hint(entry.chunk).free_words == entry.free_words))
+      or (best is some(node)
+        and @hint(node.chunk).gap >= size
+        and @hint(node.chunk).free_words == node.free_words))
     and every chunk, place in @places_by_chunk {
       not (size <= place.gap < end)
-        or (best is some(entry)
-          and (entry.free_words < @hint(chunk).free_words
-            or (entry.free_words == @hint(chunk).free_words and entry.chunk <= chunk)))
+        or (best is some(node)
+          and (node.free_words < @hint(chunk).free_words
+            or (node.free_words == @hint(chunk).free_words and node.chunk <= chunk)))
     }
 }

@@ -4,9 +4,10 @@
 
 import ./hint { Hint, is_fullest_that_fits }
 
-type Entry { free_words: Size = 0, gap: Size = 0 }
+// How much room a chunk has.
+type Room { free_words: Size = 0, gap: Size = 0 }
 
-pub type Roster { entries: List<Entry> = [] }
+pub type Roster { rooms: List<Room> = [] }
 
 pub fn Roster.new() -> Roster {
   claim every chunk: Size { result.hint(chunk).gap == 0 }
@@ -21,9 +22,9 @@ pub fn Roster.fullest_that_fits(self, size: Size) -> Size? {
   claim is_fullest_that_fits(result, size, chunk => @hint(chunk))
 
   var best: Size? = none
-  for chunk, entry in @entries {
-    if entry.gap < size { continue }
-    if not (best is some(other) and @entries[other].free_words <= entry.free_words) { best = chunk }
+  for chunk, room in @rooms {
+    if room.gap < size { continue }
+    if not (best is some(other) and @rooms[other].free_words <= room.free_words) { best = chunk }
   }
 
   best
@@ -34,12 +35,12 @@ pub fn Roster.update(edit self, chunk: Size, free_words: Size, gap: Size) {
   claim @hint(chunk) == Hint.new(free_words, gap)
   claim every other: Size { other == chunk or @hint(other) == (old self).hint(other) }
 
-  @entries.grow_to(chunk + 1, Entry {})
-  @entries[chunk] = Entry { free_words, gap }
+  @rooms.grow_to(chunk + 1, Room {})
+  @rooms[chunk] = Room { free_words, gap }
 }
 
 // This is only for claims.
 pub spec fn Roster.hint(self, chunk: Size) -> Hint {
-  entry = @entries.get(chunk) else Entry {}
-  Hint.new(entry.free_words, entry.gap)
+  room = @rooms.get(chunk) else Room {}
+  Hint.new(room.free_words, room.gap)
 }
