@@ -4,14 +4,11 @@
 // Usage: idle [INTERVALS [STREAMS]]. It logs the median times for that many intervals of each kind,
 // after it prints what one skipping report has, and then two reports with no more traffic.
 
-import perworker { Block, Entry, Pool }
+import perworker { Pool }
 import random { Rng }
+import ./common { Stream, argument, describe, packet_limit, worker_count }
 
-const worker_count = 16
-const zeros = [0; 64]
-const packets_tag = 0
-
-type Stream { packets: Block, bytes: Block, largest: Block, sizes: Block }
+const usage = "usage: idle [INTERVALS [STREAMS]]"
 
 type Service { pool: Pool, rng: Rng, stream_count: Size, streams: List<Stream> = [] }
 
@@ -20,19 +17,13 @@ type Times { collecting: List<Duration> = [], reading: List<Duration> = [], chec
 // Opens streams until there are enough, gives some of them traffic, and closes some of the others.
 fn Service.serve(edit self) {
   while @streams.size < @stream_count {
-    @streams.push(Stream {
-      packets: @pool.allocate([0], tag: packets_tag),
-      bytes: @pool.allocate([0], tag: 1),
-      largest: @pool.allocate([0], :max, tag: 2),
-      sizes: @pool.allocate(zeros[..@rng.between(8, 64)], tag: 3),
-    })
+    @streams.push(Stream.open(edit @pool, edit @rng, is_tagged: true))
   }
 
   @rng.shuffle(edit @streams)
   count_packets(edit @pool, @streams[..@stream_count / 10])
   for stream in take @streams.split_off(@stream_count - @stream_count / 100) {
-    Stream { packets, bytes, largest, sizes } = take stream
-    for block in take [packets, bytes, largest, sizes] { @pool.free(block) }
+    stream.close(edit @pool)
   }
 }
 
@@ -40,20 +31,9 @@ fn Service.serve(edit self) {
 fn count_packets(edit pool: Pool, streams: [Stream]) {
   pool.run((rank, edit mine) => {
     for number, stream in streams {
-      bytes = 1 + (number * 61 + rank) % 2047
-      mine[stream.packets.at()] += 1
-      mine[stream.bytes.at()] += bytes
-      edit largest = mine[stream.largest.at()]
-      largest = max(largest, bytes)
-      mine[stream.sizes.at(bytes * stream.sizes.size / 2048)] += 1
+      stream.record(edit mine, bytes: 1 + (number * 61 + rank) % (packet_limit - 1))
     }
   })
-}
-
-fn describe(entries: [Entry]) -> Text {
-  packets = entries.sum(entry => if entry.tag == packets_tag { entry.total() } else { 0 })
-  freed = entries.count(entry => entry.is_freed)
-  "{packets} packets, in {entries.size} entries, of which {freed} are freed"
 }
 
 fn Times.add_interval(edit self, edit service: Service, skip_idle: Bool) {
@@ -76,14 +56,9 @@ fn Times.log(self, title: LogLine) {
 
 fn median(times: [Duration]) -> Duration { times.sorted()[times.size / 2] }
 
-fn argument(position: Size, default: Size) -> Size {
-  args = Env.args()
-  text = args.get(position) else return default
-  text.to_int() else panic("usage: idle [INTERVALS [STREAMS]]")
-}
-
 fn main() {
-  stream_count = argument(1, default: 10_000)
+  intervals = argument(0, default: 200) else panic(usage)
+  stream_count = argument(1, default: 10_000) else panic(usage)
   var service = Service { pool: Pool.new(worker_count), rng: random.new(1), stream_count }
   service.serve()
   for skip_idle in [true, true, false] {
@@ -92,7 +67,7 @@ fn main() {
 
   // The two kinds take turns, so that other work on the machine slows them alike.
   var plain = Times {}, skipping = Times {}
-  for _ in 0..argument(0, default: 200) {
+  for _ in 0..intervals {
     plain.add_interval(edit service, skip_idle: false)
     skipping.add_interval(edit service, skip_idle: true)
   }

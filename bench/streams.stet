@@ -3,11 +3,10 @@
 // Usage: streams [ROUNDS [STREAMS [MODE]]]. It prints a checksum of every total that it read, which
 // is the same for any correct pool, and logs how long each part took.
 
-import perworker { Block, Fold, Pool, copy_in }
+import perworker { Block, Pool, copy_in }
 import random { Rng }
+import ./common { Stream, argument, describe, packet_limit, worker_count }
 
-const worker_count = 16
-const zeros = [0; 64]
 const usage = "usage: streams [ROUNDS [STREAMS [totals | by-word | by-hand | collect]]]"
 
 // How a report is made.
@@ -16,16 +15,6 @@ type Mode =
   | by_word  // It calls `total` for each word.
   | by_hand  // It calls `totals`, and resets the copies in a run. This misses closed streams.
   | collect  // Every block is tagged, and it calls `collect`.
-
-// A block's tag is its position here.
-table Metric | fold: Fold {
-  packets    | :sum
-  bytes      | :sum
-  largest    | :max
-  sizes      | :sum
-}
-
-type Stream { packets: Block, bytes: Block, largest: Block, sizes: Block }
 
 type Service {
   pool: Pool,
@@ -37,29 +26,12 @@ type Service {
   collecting: Duration = 0s,
 }
 
-fn Service.allocate(edit self, metric: Metric, size: Size = 1) -> Block {
-  @pool.allocate(
-    zeros[..size],
-    metric.fold,
-    tag: if @mode is :collect { Int(metric) } else { none },
-  )
-}
-
 fn Service.open(edit self) {
-  @streams.push(Stream {
-    packets: @allocate(:packets),
-    bytes: @allocate(:bytes),
-    largest: @allocate(:largest),
-    sizes: @allocate(:sizes, @rng.between(8, 64)),
-  })
+  @streams.push(Stream.open(edit @pool, edit @rng, is_tagged: @mode is :collect))
 }
 
 fn Service.close(edit self) {
-  Stream { packets, bytes, largest, sizes } = @streams.swap_remove(@rng.below(@streams.size))
-  @pool.free(packets)
-  @pool.free(bytes)
-  @pool.free(largest)
-  @pool.free(sizes)
+  @streams.swap_remove(@rng.below(@streams.size)).close(edit @pool)
 }
 
 // Each worker makes up as many events as there are streams, so 10,000 streams get 160,000.
@@ -68,12 +40,7 @@ fn serve(edit pool: Pool, streams: [Stream], round: Int) {
     var rng = random.new(round * worker_count + rank)
     for _ in 0..streams.size {
       stream = streams[rng.below(streams.size)]
-      bytes = rng.below(2048)
-      mine[stream.packets.at()] += 1
-      mine[stream.bytes.at()] += bytes
-      edit largest = mine[stream.largest.at()]
-      largest = max(largest, bytes)
-      mine[stream.sizes.at(bytes * stream.sizes.size / 2048)] += 1
+      stream.record(edit mine, bytes: rng.below(packet_limit))
     }
   })
 }
@@ -115,14 +82,11 @@ fn Service.collect(edit self) {
   @collecting += Clock.monotonic() - start
 
   entries = report.entries()
-  var packets = i128(0), freed = 0
   for entry in entries {
     for index in 0..entry.size { @checksum = mix(@checksum, entry.total(index)) }
-    if entry.tag == Int(Metric.packets) { packets += entry.total() }
-    if entry.is_freed { freed += 1 }
   }
 
-  Console.print("{packets} packets, in {entries.size} entries, of which {freed} are freed")
+  Console.print(describe(entries))
 }
 
 fn mix_totals(start: u64, streams: [Stream], total: fn(Block, Int) -> i128) -> u64 {
@@ -150,12 +114,6 @@ fn time<E>(edit spent: Map<Text, Duration>, part: Str, work: fn() fails E) fails
   spent.get_or_insert(part, 0s) += Clock.monotonic() - start
 }
 
-fn argument(position: Size, default: Size) -> Size {
-  args = Env.args()
-  text = args.get(position) else return default
-  text.to_int() else panic(usage)
-}
-
 fn mode_argument() -> Mode {
   args = Env.args()
   text = args.get(2) else return :totals
@@ -163,8 +121,8 @@ fn mode_argument() -> Mode {
 }
 
 fn main() {
-  rounds = argument(0, default: 2000)
-  stream_count = argument(1, default: 10_000)
+  rounds = argument(0, default: 2000) else panic(usage)
+  stream_count = argument(1, default: 10_000) else panic(usage)
   var service = Service { pool: Pool.new(worker_count), mode: mode_argument(), rng: random.new(1) }
   var spent = Map<Text, Duration>()
   time(edit spent, "grow", () => {
