@@ -7,14 +7,15 @@ part of perworker
 // whole lanes, and the report is smaller.
 const sparse_ratio = 8
 
-// Returns what `collect` resets the blocks with this fold to, each at its offset. Every word past
-// the end is zero, as in the template, so sums start again from nothing.
-inline fn fresh_lane(fold: Fold, template: [Int]) -> [Int] {
-  if fold.has_summed_total() { [] } else { template }
+// Whether a word is reset to 0 with no need to read the template. Sums start again from nothing,
+// and every word past the template's end is zero.
+inline fn resets_to_zero(fold: Fold, template: [Int], offset: Size) -> Bool {
+  fold.has_summed_total() or offset >= template.size
 }
 
+// Returns what `collect` resets a word to, in a block with this fold.
 inline fn fresh_word(fold: Fold, template: [Int], offset: Size) -> Int {
-  fresh_lane(fold, template).get(offset) else 0
+  if resets_to_zero(fold, template, offset) { 0 } else { template[offset] }
 }
 
 fn Pool.block_of(self, account: Account) -> Block {
@@ -110,7 +111,7 @@ fn reset_lane(edit lane: [Int], accounts: [Account], folds: [Fold], template: [I
   for account in accounts {
     edit words = lane[account.offset..account.offset + account.size]
     fold = folds[account.offset]
-    if fresh_lane(fold, template).is_empty() {
+    if resets_to_zero(fold, template, account.offset) {  // Then so do the later words.
       write_zeros(edit words)
     } else {
       for index, edit word in words { word = fresh_word(fold, template, account.offset + index) }
